@@ -1,0 +1,98 @@
+// A laptop with some of its upgrades chosen, and how to choose them for a set of needs.
+import ./features { Feature, Needs }
+import ./laptops { Laptop, Upgrade }
+
+pub type Build { pub readonly laptop: Laptop, pub readonly upgrades: List<Upgrade> }
+  // It has only upgrades that this laptop is sold with, and at most one for each part.
+  claim every upgrade in @upgrades { @laptop.upgrades.has(upgrade) }
+  claim are_for_different_parts(@upgrades)
+
+pub spec fn are_for_different_parts(upgrades: [Upgrade]) -> Bool {
+  every later in 0..upgrades.size {
+    every earlier in 0..later { upgrades[earlier].feature != upgrades[later].feature }
+  }
+}
+
+pub fn Build.price(self) -> Int { @laptop.base.price + @upgrades.sum(it => Int(it.price)) }
+
+pub fn Build.weight(self) -> Int { @laptop.base.weight + @upgrades.sum(it => Int(it.weight)) }
+
+pub fn Build.amount(self, feature: Feature) -> Int {
+  match feature {
+    :price => @price()
+    :weight => @weight()
+    else =>
+      @upgrades.first_where(it => it.feature == feature)?.amount else @laptop.base.amount(feature)
+  }
+}
+
+pub fn Build.meets(self, needs: Needs) -> Bool {
+  claim result == every feature, limit in needs { feature.is_met(@amount(feature), limit) }
+
+  needs.all((feature, limit) => feature.is_met(@amount(feature), limit))
+}
+
+// The laptop falls short of a need without this upgrade, and no smaller one would meet that need.
+pub spec fn is_needed(upgrade: Upgrade, laptop: Laptop, needs: Needs) -> Bool {
+  limit = needs.get(upgrade.feature) else return false
+  laptop.base.amount(upgrade.feature) < limit <= upgrade.amount and every other in laptop.upgrades {
+    if other.feature == upgrade.feature and other.amount >= limit { upgrade.amount <= other.amount }
+  }
+}
+
+fn upgrade_for(laptop: Laptop, feature: Feature, needs: Needs) -> Upgrade? {
+  limit = try needs.get(feature)
+  if laptop.base.amount(feature) >= limit { return none }
+  laptop.upgrades.filter(it => it.feature == feature and it.amount >= limit).min_by(it => it.amount)
+}
+
+// Adds the upgrades that the needs call for. The result may still miss a need, but only if every
+// other build of this laptop misses one too (see completeness.stet).
+pub fn tailor(laptop: Laptop, needs: Needs) -> Build {
+  claim result.laptop == laptop
+  claim every upgrade in result.upgrades { is_needed(upgrade, laptop, needs) }
+  claim every offered in laptop.upgrades {
+    if needs.get(offered.feature) is some(limit)
+        and laptop.base.amount(offered.feature) < limit <= offered.amount {
+      any upgrade in result.upgrades { upgrade.feature == offered.feature }
+    }
+  }
+
+  Build { laptop, upgrades: Feature.all.filter_map(it => upgrade_for(laptop, it, needs)) }
+}
+
+// Returns a build of each laptop that can meet the needs.
+pub fn matches(laptops: [Laptop], needs: Needs) -> List<Build> {
+  claim every build in result { is_match(build, laptops, needs) }
+
+  laptops.map(it => tailor(it, needs)).filter(it => it.meets(needs))
+}
+
+pub spec fn is_match(build: Build, laptops: [Laptop], needs: Needs) -> Bool {
+  laptops.has(build.laptop)
+    and build.meets(needs)
+    and every upgrade in build.upgrades { is_needed(upgrade, build.laptop, needs) }
+}
+
+pub fn anything_fits(laptops: [Laptop], needs: Needs) -> Bool {
+  claim result == not matches(laptops, needs).is_empty()
+
+  laptops.any(it => tailor(it, needs).meets(needs))
+}
+
+// Returns every way in which the laptop can be ordered.
+pub fn all_builds(laptop: Laptop) -> List<Build> {
+  claim every build in result { build.laptop == laptop }
+
+  var builds: List<Build> = [Build { laptop, upgrades: [] }]
+  for upgrade in laptop.upgrades { builds += builds.filter_map(it => it.adding(upgrade)) }
+
+  builds
+}
+
+fn Build.adding(self, upgrade: Upgrade) -> Build? {
+  require @laptop.upgrades.has(upgrade)
+
+  if @upgrades.any(it => it.feature == upgrade.feature) { return none }
+  Build { laptop: @laptop, upgrades: @upgrades + [upgrade] }
+}

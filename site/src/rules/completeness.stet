@@ -1,0 +1,36 @@
+// The page tries one build of each laptop. These proofs show that no other build would do better,
+// so that "nothing fits" is true of every way in which the laptops can be ordered.
+import ./builds { Build, are_for_different_parts, tailor }
+import ./features { Needs }
+import ./laptops { Upgrade }
+
+pub proof fn tailoring_is_best(rival: Build, needs: Needs) {
+  require rival.meets(needs)
+  claim tailor(rival.laptop, needs).meets(needs)
+  claim tailor(rival.laptop, needs).price() <= rival.price()
+
+  tailored = tailor(rival.laptop, needs)
+  smaller_parts_add_up_to_less(tailored.upgrades, rival.upgrades)
+  prove tailored.price() <= rival.price() and tailored.weight() <= rival.weight()
+  prove every feature, limit in needs {
+    feature.is_less_better or tailored.amount(feature) >= limit
+  }
+}
+
+proof fn smaller_parts_add_up_to_less(ours: [Upgrade], theirs: [Upgrade]) {
+  require are_for_different_parts(ours)
+  require every our in ours {
+    any their in theirs { is_no_larger(our, their) }
+  }
+
+  claim ours.sum(it => Int(it.price)) <= theirs.sum(it => Int(it.price))
+  claim ours.sum(it => Int(it.weight)) <= theirs.sum(it => Int(it.weight))
+
+  if ours.size > 0 and theirs.find_where(it => is_no_larger(ours[0], it)) is some(at) {
+    smaller_parts_add_up_to_less(ours[1..], theirs.without(at))
+  }
+}
+
+spec fn is_no_larger(our: Upgrade, their: Upgrade) -> Bool {
+  our.feature == their.feature and our.price <= their.price and our.weight <= their.weight
+}
