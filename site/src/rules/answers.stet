@@ -1,0 +1,42 @@
+// What the buyer has said so far.
+import json { Json }
+import ./habits { Habit }
+
+pub data Answers {
+  habits: List<Habit> = [],
+  // These programs get the laptop to themselves. The others are all open at once.
+  run_alone: List<Habit> = [],
+  budget: u16? = none,
+}
+
+pub Answers is Json
+
+pub fn Answers.choose(edit self, habit: Habit) {
+  claim every other: Habit {
+    @habits.has(other)
+      == (other == habit or (old @habits.has(other) and not habit.rules_out(other)))
+  }
+
+  @habits = @habits.filter(it => it != habit and not habit.rules_out(it)) + [habit]
+}
+
+pub fn Answers.drop(edit self, habit: Habit) {
+  @habits = @habits.filter(it => it != habit)
+  @set_run_alone(habit, false)
+}
+
+pub fn Answers.set_run_alone(edit self, program: Habit, is_alone: Bool) {
+  @run_alone.retain(it => it != program)
+  if is_alone { @run_alone.push(program) }
+}
+
+// Returns the chosen habits in the order of the questions, whatever order they were chosen in.
+pub fn Answers.chosen(self) -> List<Habit> {
+  claim every habit: Habit { result.has(habit) == @habits.has(habit) }
+
+  Habit.all.filter(it => @habits.has(it))
+}
+
+pub fn Answers.open_together(self) -> List<Habit> {
+  @chosen().filter(it => it.topic == :programs and not @run_alone.has(it))
+}

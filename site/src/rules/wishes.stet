@@ -1,0 +1,75 @@
+// Turns answers into hardware needs, and remembers which answers lie behind each.
+import ./answers { Answers }
+import ./features { Feature, Needs }
+import ./habits { Habit, system_share }
+
+// `reasons` are the answers that decide the limit. The budget has none, since it's given outright.
+pub data Wish { limit: Int, reasons: List<Habit> }
+
+pub fn needs_from(answers: Answers) -> Needs {
+  claim every feature: Feature { result.get(feature) == wish_for(answers, feature)?.limit }
+
+  var needs = Needs()
+  for at, feature in Feature.all {
+    invariant every other: Feature {
+      needs.get(other) == if Int(other) < at { wish_for(answers, other)?.limit } else { none }
+    }
+
+    if wish_for(answers, feature) is some(wish) { needs[feature] = wish.limit }
+  }
+
+  needs
+}
+
+pub fn wish_for(answers: Answers, feature: Feature) -> Wish? {
+  // No need is made up: apart from the budget, each comes from answers that were really given.
+  claim if feature != :price and result is some(wish) {
+    not wish.reasons.is_empty()
+      and every habit in wish.reasons { answers.habits.has(habit) and habit.demand(feature) > 0 }
+  }
+
+  // No answer is forgotten: a laptop that just meets the limit is enough for each of them.
+  claim every habit in answers.habits {
+    if feature != :price and habit.demand(feature) > 0 {
+      result is some(wish) and is_enough(wish.limit, habit, feature)
+    }
+  }
+
+  claim if feature == :price { result?.limit == answers.budget.map(it => Int(it)) }
+
+  if feature == :price { return Wish { limit: try answers.budget, reasons: [] } }
+  asking = answers.chosen().filter(it => it.demand(feature) > 0)
+  alone = try most_demanding(asking, feature)
+  sharing = match feature {
+    :storage => asking
+    :memory => asking.filter(it => answers.open_together().has(it))
+    else => return alone
+  }
+
+  together = added_up(sharing, feature)
+  if together.limit >= alone.limit { together } else { alone }
+}
+
+spec fn is_enough(amount: Int, habit: Habit, feature: Feature) -> Bool {
+  feature.is_met(amount, Int(habit.demand(feature)) + system_share(feature))
+}
+
+fn most_demanding(habits: [Habit], feature: Feature) -> Wish? {
+  claim (result is none) == habits.is_empty()
+  claim if result is some(wish) {
+    not wish.reasons.is_empty()
+      and wish.reasons.all(it => habits.has(it))
+      and habits.all(it => is_enough(wish.limit, it, feature))
+  }
+
+  amounts = habits.map(it => it.demand(feature))
+  strictest = try if feature.is_less_better { amounts.min() } else { amounts.max() }
+  Wish {
+    limit: Int(strictest) + system_share(feature),
+    reasons: habits.filter(it => it.demand(feature) == strictest),
+  }
+}
+
+pub fn added_up(habits: [Habit], feature: Feature) -> Wish {
+  Wish { limit: habits.sum(it => Int(it.demand(feature))) + system_share(feature), reasons: habits }
+}
