@@ -13,7 +13,7 @@ pub spec fn are_for_different_parts(upgrades: [Upgrade]) -> Bool {
   }
 }
 
-pub fn Build.price(self) -> Int { @laptop.base.price + @upgrades.sum(it => Int(it.price)) }
+pub fn Build.price(self) -> Int { @laptop.base.price + @upgrades.sum(it => it.price) }
 
 pub fn Build.weight(self) -> Int { @laptop.base.weight + @upgrades.sum(it => Int(it.weight)) }
 

@@ -1,11 +1,11 @@
 // The laptops on sale. Every maker, model and price is made up.
-import ./laptops { Finish, Laptop, Specs, Upgrade }
+import ./laptops { Finish, Laptop, Price, Specs, Upgrade }
 
 pub const catalog: List<Laptop> = Model.all.map(laptop)
 
 // The units are those of features.stet.
-table Model | cpu: Int | gpu: Int | ram: Int | disk: Int | hours: Int | inches: Int | weight: Int
-    | price: Int {
+table Model | cpu: Int | gpu: Int | ram: Int | disk: Int | hours: Int | inches: Int | weight: u8
+    | price: Price {
   sprout_12  | 1 | 1 | 8  | 128  | 10 | 12 | 26 | 329
   sprout_15  | 1 | 1 | 8  | 256  | 7  | 15 | 41 | 399
   campus_14  | 2 | 1 | 8  | 256  | 9  | 14 | 33 | 549
@@ -109,25 +109,25 @@ fn laptop(model: Model) -> Laptop {
   Laptop { name, blurb, finish, base, upgrades: upgrades(model) }
 }
 
-fn processor(grade: Int, price: u16) -> Upgrade {
+fn processor(grade: Int, price: Price) -> Upgrade {
   Upgrade { feature: :processor, amount: grade, price }
 }
 
-fn memory(gigabytes: Int, price: u16) -> Upgrade {
+fn memory(gigabytes: Int, price: Price) -> Upgrade {
   Upgrade { feature: :memory, amount: gigabytes, price }
 }
 
-fn storage(gigabytes: Int, price: u16) -> Upgrade {
+fn storage(gigabytes: Int, price: Price) -> Upgrade {
   Upgrade { feature: :storage, amount: gigabytes, price }
 }
 
-fn true_color(price: u16) -> Upgrade { Upgrade { feature: :color, amount: 1, price } }
+fn true_color(price: Price) -> Upgrade { Upgrade { feature: :color, amount: 1, price } }
 
-fn graphics(grade: Int, price: u16, weight: u8) -> Upgrade {
+fn graphics(grade: Int, price: Price, weight: u8) -> Upgrade {
   Upgrade { feature: :graphics, amount: grade, price, weight }
 }
 
-fn battery(hours: Int, price: u16, weight: u8) -> Upgrade {
+fn battery(hours: Int, price: Price, weight: u8) -> Upgrade {
   Upgrade { feature: :battery, amount: hours, price, weight }
 }
 

@@ -23,7 +23,7 @@ proof fn smaller_parts_add_up_to_less(ours: [Upgrade], theirs: [Upgrade]) {
     any their in theirs { is_no_larger(our, their) }
   }
 
-  claim ours.sum(it => Int(it.price)) <= theirs.sum(it => Int(it.price))
+  claim ours.sum(it => it.price) <= theirs.sum(it => it.price)
   claim ours.sum(it => Int(it.weight)) <= theirs.sum(it => Int(it.weight))
 
   if ours.size > 0 and theirs.find_where(it => is_no_larger(ours[0], it)) is some(at) {

@@ -1,10 +1,12 @@
 // A model of laptop, and the upgrades that it's sold with.
 import ./features { Feature }
 
+pub type Price = Int where 1 <= it <= 9999
+
 // An upgrade replaces one part. `amount` is what the laptop then has, and the price and weight are
 // what it adds.
-pub data Upgrade { feature: Feature, amount: Int, price: u16, weight: u8 = 0 }
-  where price > 0 and not feature.is_less_better
+pub data Upgrade { feature: Feature, amount: Int, price: Price, weight: u8 = 0 }
+  where not feature.is_less_better
 
 pub type Finish = silver | slate | ink | sand | sage | sky | coral | plum
 
@@ -17,8 +19,8 @@ pub data Specs {
   screen: Int,
   has_true_color: Bool,
   has_pen: Bool,
-  weight: Int,
-  price: Int,
+  weight: u8,
+  price: Price,
 }
 
 pub data Laptop { name: Text, blurb: Text, finish: Finish, base: Specs, upgrades: List<Upgrade> }

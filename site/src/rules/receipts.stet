@@ -2,7 +2,7 @@
 import ./answers { Answers }
 import ./builds { Build }
 import ./habits { Habit }
-import ./laptops { Upgrade }
+import ./laptops { Price, Upgrade }
 import ./wishes { wish_for }
 
 pub data Share { habit: Habit, dollars: Int }
@@ -11,7 +11,7 @@ pub data Line { upgrade: Upgrade, shares: List<Share> }
 pub fn itemize(build: Build, answers: Answers) -> List<Line> {
   proved require every upgrade in build.upgrades { wish_for(answers, upgrade.feature) is not none }
   claim result.map(it => it.upgrade) == build.upgrades
-  claim build.price() == build.laptop.base.price + result.sum(it => Int(it.upgrade.price))
+  claim build.price() == build.laptop.base.price + result.sum(it => it.upgrade.price)
   claim every line in result { is_traced(line, answers) }
 
   build.upgrades.map(upgrade => line_for(upgrade, answers))
@@ -39,7 +39,7 @@ fn line_for(upgrade: Upgrade, answers: Answers) -> Line {
 }
 
 // Splits a price in proportion to the weights. What's lost to rounding is carried to the next part.
-fn split(price: u16, weights: [Int]) -> List<Int> {
+fn split(price: Price, weights: [Int]) -> List<Int> {
   proved require not weights.is_empty() and every weight in weights { weight > 0 }
   claim result.size == weights.size and result.sum() == price
   claim every part in result { part >= 0 }
@@ -49,7 +49,7 @@ fn split(price: u16, weights: [Int]) -> List<Int> {
   for at, weight in weights {
     invariant 0 <= carried < whole and parts.sum() * whole + carried == price * weights[..at].sum()
 
-    due = Int(price) * weight + carried
+    due = price * weight + carried
     parts.push(due / whole)
     carried = due % whole
   }

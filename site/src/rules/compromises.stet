@@ -1,0 +1,109 @@
+// When nothing fits, finds a few specific ways to give a little so that something does.
+import ./builds { Build, all_builds, anything_fits, tailor }
+import ./completeness { tailoring_is_best }
+import ./features { Feature, Needs }
+import ./laptops { Laptop }
+
+const max_offers = 4
+
+pub data Concession { wished: Int, accepted: Int }
+pub type Compromise = Map<Feature, Concession>
+
+// A concession is about one particular limit, so it doesn't apply once that limit has changed.
+pub fn relaxed_limit(feature: Feature, limit: Int, compromise: Compromise) -> Int {
+  if compromise.get(feature) is some(given) and given.wished == limit {
+    given.accepted
+  } else {
+    limit
+  }
+}
+
+pub fn relax(needs: Needs, compromise: Compromise) -> Needs {
+  claim every feature: Feature {
+    result.get(feature)
+      == needs.get(feature).map(limit => relaxed_limit(feature, limit, compromise))
+  }
+
+  var relaxed = Needs()
+  for feature, limit in needs { relaxed[feature] = relaxed_limit(feature, limit, compromise) }
+
+  relaxed
+}
+
+// Returns a few compromises that leave the `firm` features alone. Those that touch the fewest needs
+// come first, and among them the gentlest.
+pub fn offers(laptops: [Laptop], needs: Needs, firm: [Feature]) -> List<Compromise> {
+  claim result.size <= 4
+  claim every offer in result { anything_fits(laptops, relax(needs, offer)) }
+  claim every offer in result {
+    every feature in firm { not offer.has(feature) }
+  }
+
+  var kept = List<Compromise>()
+  for candidate in candidates(laptops, needs).sorted_by(pain) {
+    if firm.any(it => candidate.has(it)) { continue }
+
+    // There's no point in it if a gentler one gives way on only some of the same needs.
+    if kept.any(gentler => gentler.all((feature, _) => candidate.has(feature))) { continue }
+    kept.push(candidate)
+  }
+
+  kept.sort_by(it => it.size)
+  kept.truncate(max_offers)
+  kept
+}
+
+// Each build on sale suggests a compromise, which is to accept it as it is.
+fn candidates(laptops: [Laptop], needs: Needs) -> List<Compromise> {
+  claim every candidate in result { anything_fits(laptops, relax(needs, candidate)) }
+
+  laptops.flat_map(all_builds).map(build => settle_for(build, needs))
+}
+
+fn settle_for(build: Build, needs: Needs) -> Compromise {
+  claim tailor(build.laptop, relax(needs, result)).meets(relax(needs, result))
+
+  compromise = shortfalls(build, needs)
+  relaxed = relax(needs, compromise)
+  proof tailoring_is_best(build, relaxed)
+  compromise
+}
+
+// Returns what the buyer would have to accept in order to take this build.
+pub fn shortfalls(build: Build, needs: Needs) -> Compromise {
+  claim build.meets(relax(needs, result))
+
+  var missed = Compromise()
+  for feature, wished in needs {
+    invariant every done, limit in needs {
+      if _rest.has(done) {
+        not missed.has(done)
+      } else {
+        done.is_met(build.amount(done), relaxed_limit(done, limit, missed))
+      }
+    }
+
+    accepted = build.amount(feature)
+    if not feature.is_met(accepted, wished) { missed[feature] = Concession { wished, accepted } }
+  }
+
+  missed
+}
+
+// A rough measure of how much is given up. It only decides which compromises are worth showing.
+fn pain(compromise: Compromise) -> Int {
+  compromise
+    .map((feature, given) => {
+      10_000 * importance(feature) * (given.wished - given.accepted).abs() / max(1, given.wished)
+    })
+    .sum()
+}
+
+// A tenth off the screen is felt more than a tenth off the storage, which a drive can make up for.
+table importance(feature: Feature) -> Int {
+  :screen                                  => 20
+  :processor or :graphics                  => 12
+  :memory or :battery or :weight or :price => 10
+  :storage or :pen                         => 5
+  :color                                   => 3
+}
