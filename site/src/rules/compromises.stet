@@ -1,4 +1,5 @@
 // When nothing fits, finds a few specific ways to give a little so that something does.
+import json { Json }
 import ./builds { Build, all_builds, anything_fits, tailor }
 import ./completeness { tailoring_is_best }
 import ./features { Feature, Needs }
@@ -7,6 +8,8 @@ import ./laptops { Laptop }
 const max_offers = 4
 
 pub data Concession { wished: Int, accepted: Int }
+pub Concession is Json
+
 pub type Compromise = Map<Feature, Concession>
 
 // A concession is about one particular limit, so it doesn't apply once that limit has changed.

@@ -1,4 +1,5 @@
 // What can be measured about a laptop, and what it means to need some of it.
+import json { Json }
 
 // Every feature is a whole number. Processors and graphics are graded from 1, memory and storage
 // are in gigabytes, the battery is in hours, and the screen is in inches. True color and a pen are
@@ -15,6 +16,8 @@ pub table Feature | label: Str    | is_less_better: Bool {
   weight          | "Weight"      | true
   price           | "Budget"      | true
 }
+
+pub Feature is Json
 
 // The limit on each feature that the buyer cares about. Any amount of the others will do.
 pub type Needs = Map<Feature, Int>

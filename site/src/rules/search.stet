@@ -1,0 +1,75 @@
+// One buyer's search: what they've answered, and the compromise that they've agreed to, if any.
+import json { Json }
+import ./answers { Answers }
+import ./builds { Build, anything_fits, is_needed }
+import ./compromises { Compromise, offers, relax }
+import ./features { Feature, Needs }
+import ./laptops { Laptop }
+import ./picks { Merit, recommend }
+import ./receipts { Line, is_traced, itemize }
+import ./wishes { needs_from }
+
+pub data Search { answers: Answers = Answers {}, agreed: Compromise = Map() }
+pub Search is Json
+
+// This has all that the page shows about a laptop that it recommends.
+pub data Recommendation { build: Build, merits: List<Merit>, lines: List<Line>, price: Int }
+
+pub fn Search.wishes(self) -> Needs { needs_from(@answers) }
+
+pub fn Search.needs(self) -> Needs { relax(@wishes(), @agreed) }
+
+pub fn Search.recommendations(self, laptops: [Laptop]) -> List<Recommendation> {
+  claim result.size <= 3
+  claim result.is_empty() == not anything_fits(laptops, @needs())
+  claim every shown in result { @is_honored_by(shown.build) }
+  claim every shown in result { @is_priced_fairly(shown) }
+
+  recommend(laptops, @needs()).map(pick => Recommendation {
+    build: pick.build,
+    merits: pick.merits,
+    lines: itemize(pick.build, @answers),
+    price: pick.build.price(),
+  })
+}
+
+// It meets every wish, unless the buyer agreed to relax that very wish, and then it meets what
+// they agreed to.
+spec fn Search.is_honored_by(self, build: Build) -> Bool {
+  every feature, wished in @wishes() {
+    feature.is_met(build.amount(feature), wished)
+      or (@agreed.get(feature) is some(given)
+        and given.wished == wished
+        and feature.is_met(build.amount(feature), given.accepted))
+  }
+}
+
+// The price is the base price plus the listed upgrades, and each of those is needed and traced.
+spec fn Search.is_priced_fairly(self, shown: Recommendation) -> Bool {
+  laptop = shown.build.laptop
+  shown.price == laptop.base.price + shown.lines.sum(it => it.upgrade.price)
+    and shown.lines.map(it => it.upgrade) == shown.build.upgrades
+    and every line in shown.lines {
+      is_needed(line.upgrade, laptop, @needs()) and is_traced(line, @answers)
+    }
+}
+
+pub fn Search.compromises(self, laptops: [Laptop], firm: [Feature]) -> List<Compromise> {
+  claim every offer in result {
+    not Search { ..self, agreed: offer }.recommendations(laptops).is_empty()
+  }
+
+  if anything_fits(laptops, @wishes()) { [] } else { offers(laptops, @wishes(), firm) }
+}
+
+// Drops a compromise that no longer suits the answers: a wish that it relaxed has changed, or it's
+// no longer needed, or it's no longer enough. Returns true if it dropped one.
+pub fn Search.review_compromise(edit self, laptops: [Laptop]) -> Bool {
+  if @agreed.is_empty() { return false }
+  wishes = @wishes()
+  still_suits = @agreed.all((feature, given) => wishes.get(feature) == given.wished)
+    and not anything_fits(laptops, wishes)
+    and anything_fits(laptops, @needs())
+  if not still_suits { @agreed = Map() }
+  not still_suits
+}

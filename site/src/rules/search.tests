@@ -1,0 +1,35 @@
+import ./catalog { catalog }
+import ./habits { Habit }
+
+// A large, light laptop costs $1,349, and this buyer has agreed to pay that.
+fn stretched_budget() -> Search {
+  var search = Search { answers: Answers { habits: [:commute, :large_text], budget: 1000 } }
+  search.agreed = search.compromises(catalog, [:screen, :weight])[0]
+  search
+}
+
+test "a compromise outlasts a new answer that it still suits" {
+  var search = stretched_budget()
+  search.answers.choose(:tabs)
+  expect not search.review_compromise(catalog)
+  expect search.recommendations(catalog).map(it => it.price) == [1349]
+}
+
+test "a compromise is dropped once it isn't needed, or isn't enough" {
+  var search = stretched_budget()
+  search.answers.choose(each(Habit.desk, Habit.raw_photos))
+  expect search.review_compromise(catalog)
+  expect search.agreed.is_empty()
+}
+
+test "agreeing to stretch one budget isn't agreeing to stretch a smaller one" {
+  var search = stretched_budget()
+  search.answers.budget = 500
+  expect search.recommendations(catalog).is_empty()
+  expect search.review_compromise(catalog)
+}
+
+test "no answers lead to a dead end" (answers: Answers) {
+  search = Search { answers }
+  expect search.recommendations(catalog).is_empty() != search.compromises(catalog, []).is_empty()
+}
