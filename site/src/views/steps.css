@@ -1,0 +1,28 @@
+.progress { display: flex; gap: 0.375rem }
+
+.progress a {
+  flex: 1;
+  min-height: 1.75rem;
+  padding-top: 0.4rem;
+  border-top: 4px solid var(--border);
+  border-radius: 0;
+  color: var(--muted-foreground);
+  font-size: 0.85rem;
+  text-decoration: none;
+  transition: border-color 0.2s;
+}
+
+.progress a:hover { color: var(--foreground) }
+.progress .answered { border-color: color-mix(in oklab, var(--ring) 45%, var(--border)) }
+.progress [aria-current] { border-color: var(--ring); color: var(--foreground); font-weight: 600 }
+
+.onward { display: flex; gap: 1rem }
+.onward .button { min-height: 2.75rem; padding-inline: 1.25rem }
+.next { margin-inline-start: auto }
+
+@media (width < 40rem) {
+  .progress a { min-width: 0 }
+  .progress [aria-current] { flex: 3 }
+  .progress a:not([aria-current]) span { display: block; overflow: hidden; opacity: 0 }
+  .onward { position: sticky; bottom: 0; padding-block: 0.75rem; background: var(--paper) }
+}

@@ -1,0 +1,43 @@
+// The order of the screens, and the links between them.
+import icons { Icon }
+import ../rules/habits { Topic }
+import ../state
+
+pub table Step | label: Str | topic: Topic? {
+  programs     | "Programs" | :programs
+  games        | "Games"    | :games
+  photos       | "Photos"   | :photos
+  travel       | "Travel"   | :travel
+  battery      | "Battery"  | :outlets
+  screen       | "Screen"   | :screen
+}
+
+fn is_answered(step: Step) -> Bool { state.answers.habits.any(it => it.topic == step.topic) }
+
+pub view Progress(current: Step) {
+  <nav class="progress" aria-label="Steps">
+    for step in Step.all {
+      <a
+        href="?step={step.name}"
+        class.answered={is_answered(step)}
+        aria-current={if step == current { "step" }}
+      >
+        <span>{step.label}</span>
+      </a>
+    }
+  </nav>
+}
+
+pub view BackAndNext(current: Step) {
+  <footer class="onward">
+    if Step.all.get(Int(current) - 1) is some(previous) {
+      <a class="button ghost" href="?step={previous.name}"><Icon name={icons.arrow_left}/>"Back"</a>
+    }
+    if Step.all.get(Int(current) + 1) is some(next) {
+      <a class="button next" class.primary={is_answered(current)} href="?step={next.name}">
+        if is_answered(current) { "Next" } else { "Skip" }
+        <Icon name={icons.arrow_right}/>
+      </a>
+    }
+  </footer>
+}
