@@ -39,3 +39,11 @@
 @media (width < 60rem) {
   .with-sidebar { grid-template-columns: minmax(0, 1fr) }
 }
+
+.eyebrow {
+  color: var(--muted-foreground);
+  font-size: 0.75rem;
+  font-weight: 600;
+  letter-spacing: 0.08em;
+  text-transform: uppercase;
+}

@@ -1,5 +1,6 @@
 import icons { Icon }
 import ./views/question { Question }
+import ./views/sidebar { Sidebar }
 import ./views/steps { BackAndNext, Progress, Step }
 
 // The step is in the query string, so that Back works and any static host can serve the page.
@@ -15,6 +16,7 @@ view Page(step: Step = :programs) at "/" {
         if step.topic is some(topic) { <Question topic={topic}/> }
         <BackAndNext current={step}/>
       </div>
+      <Sidebar/>
     </main>
   </div>
 }

@@ -1,11 +1,19 @@
 // The buyer's search, which is kept in the browser, and all the ways to change it.
 import storage
+import ./rules/builds
+import ./rules/catalog { catalog }
+import ./rules/features { Feature }
 import ./rules/habits { Habit }
 import ./rules/search { Search }
+import ./rules/wishes { wish_for }
 
 live saved = storage.slot("search", Search {})
 
 pub live answers = @saved.value.answers
+pub live needs = @saved.value.needs()
+pub live matches = builds.matches(catalog, @needs)
+
+pub fn reasons_for(feature: Feature) -> List<Habit> { wish_for(@answers, feature)?.reasons else [] }
 
 pub fn set_habit(habit: Habit, is_chosen: Bool) {
   @saved.change(it => if is_chosen { it.answers.choose(habit) } else { it.answers.drop(habit) })

@@ -13,11 +13,11 @@ pub table Topic | allows_several: Bool {
 
 // `label` is the answer as it's offered, and `phrase` is how it reads after "for".
 pub table Habit    | topic: Topic | label: Str                  | phrase: Str {
-  web              | :programs    | "Email and the web"         | "email and the web"
+  web              | :programs    | "Email and the web"         | "email"
   tabs             | :programs    | "Dozens of tabs"            | "dozens of tabs"
-  office           | :programs    | "Docs and spreadsheets"     | "docs and spreadsheets"
+  office           | :programs    | "Docs and spreadsheets"     | "office work"
   calls            | :programs    | "Video calls"               | "video calls"
-  streaming        | :programs    | "Music and shows"           | "music and shows"
+  streaming        | :programs    | "Music and shows"           | "streaming"
   photo_editing    | :programs    | "Photo editing"             | "photo editing"
   coding           | :programs    | "Programming"               | "programming"
   recording        | :programs    | "Making music"              | "making music"

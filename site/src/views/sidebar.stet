@@ -1,0 +1,55 @@
+// What the answers add up to so far: the laptops that still fit, and the needs that they meet.
+import icons { Icon }
+import ../rules/catalog { catalog }
+import ../rules/features { Feature }
+import ../state
+import ../wording { because, describe, dollars }
+import ./drawings { Portrait, feature_icon }
+
+pub view Sidebar() {
+  <aside class="panel" aria-label="Your search so far">
+    <Shelf/>
+    <NeedList/>
+  </aside>
+}
+
+// A laptop closes its lid when it's ruled out.
+view Shelf() {
+  <p class="tally" role="status">
+    <strong>"{state.matches.size} of {catalog.size}"</strong>
+    if state.matches.map(it => it.price()).min() is some(lowest) {
+      " laptops fit, from {dollars(lowest)}"
+    } else {
+      " laptops fit. Keep going, and we'll find a compromise at the end."
+    }
+  </p>
+  <div class="shelf">
+    for laptop in catalog key laptop.name {
+      <Portrait
+        laptop={laptop}
+        is_closed={not state.matches.any(it => it.laptop.name == laptop.name)}
+      />
+    }
+  </div>
+}
+
+pub view NeedList() {
+  <h2 class="eyebrow">"What you need"</h2>
+  if state.needs.is_empty() {
+    <p class="muted">
+      "Nothing yet. Each answer turns into hardware here, and the laptops that can't keep up will close their lids."
+    </p>
+  } else {
+    <ul class="needs">
+      for feature, limit in state.needs { <li><Need feature={feature} limit={limit}/></li> }
+    </ul>
+  }
+}
+
+pub view Need(feature: Feature, limit: Int) {
+  <div class="need">
+    <span class="symbol"><Icon name={feature_icon(feature)}/></span>
+    <strong>{describe(feature, limit)}</strong>
+    <small>{because(state.reasons_for(feature))}</small>
+  </div>
+}
