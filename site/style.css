@@ -47,3 +47,23 @@
   letter-spacing: 0.08em;
   text-transform: uppercase;
 }
+
+.pill {
+  width: auto;
+  padding: 0.4rem 0.9rem 0.4rem 0.7rem;
+  border: 1px solid var(--border);
+  border-radius: 2rem;
+  background: var(--card);
+  cursor: pointer;
+}
+
+.pill:has(:checked) { border-color: var(--ring); background: var(--selected) }
+
+.series-0 { --series: var(--chart-1) }
+.series-1 { --series: var(--chart-2) }
+.series-2 { --series: var(--chart-3) }
+.series-3 { --series: var(--chart-4) }
+.series-4 { --series: var(--chart-5) }
+.series-5 { --series: var(--chart-6) }
+.series-6 { --series: var(--chart-7) }
+.series-7 { --series: var(--chart-8) }

@@ -2,6 +2,7 @@ import icons { Icon }
 import ./views/question { Question }
 import ./views/sidebar { Sidebar }
 import ./views/steps { BackAndNext, Progress, Step }
+import ./views/together { Together }
 
 // The step is in the query string, so that Back works and any static host can serve the page.
 view Page(step: Step = :programs) at "/" {
@@ -14,6 +15,7 @@ view Page(step: Step = :programs) at "/" {
     <main class="with-sidebar">
       <div class="step">
         if step.topic is some(topic) { <Question topic={topic}/> }
+        if step == :together { <Together/> }
         <BackAndNext current={step}/>
       </div>
       <Sidebar/>

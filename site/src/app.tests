@@ -8,7 +8,7 @@ test "the questions come in order, and answers outlast Back and a reload" {
   tab.click("Video calls")
   tab.click("Programming")
   tab.click("Next")
-  expect tab.texts(css("h1")) == ["Do you play games?"] and tab.is_focused(css("h1"))
+  expect tab.texts(css("h1")) == ["Which are open at the same time?"] and tab.is_focused(css("h1"))
   tab.back()
   tab.reload()
   expect tab.is_checked("Video calls") and tab.is_checked("Programming")

@@ -10,6 +10,7 @@ import ./rules/wishes { wish_for }
 live saved = storage.slot("search", Search {})
 
 pub live answers = @saved.value.answers
+pub live wishes = @saved.value.wishes()
 pub live needs = @saved.value.needs()
 pub live matches = builds.matches(catalog, @needs)
 
@@ -17,4 +18,8 @@ pub fn reasons_for(feature: Feature) -> List<Habit> { wish_for(@answers, feature
 
 pub fn set_habit(habit: Habit, is_chosen: Bool) {
   @saved.change(it => if is_chosen { it.answers.choose(habit) } else { it.answers.drop(habit) })
+}
+
+pub fn set_run_alone(program: Habit, is_alone: Bool) {
+  @saved.change(it => it.answers.set_run_alone(program, is_alone))
 }

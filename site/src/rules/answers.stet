@@ -37,6 +37,8 @@ pub fn Answers.chosen(self) -> List<Habit> {
   Habit.all.filter(it => @habits.has(it))
 }
 
+pub fn Answers.programs(self) -> List<Habit> { @chosen().filter(it => it.topic == :programs) }
+
 pub fn Answers.open_together(self) -> List<Habit> {
-  @chosen().filter(it => it.topic == :programs and not @run_alone.has(it))
+  @programs().filter(it => not @run_alone.has(it))
 }

@@ -5,6 +5,7 @@ import ../state
 
 pub table Step | label: Str | topic: Topic? {
   programs     | "Programs" | :programs
+  together     | "At once"  | none
   games        | "Games"    | :games
   photos       | "Photos"   | :photos
   travel       | "Travel"   | :travel
@@ -12,7 +13,14 @@ pub table Step | label: Str | topic: Topic? {
   screen       | "Screen"   | :screen
 }
 
-fn is_answered(step: Step) -> Bool { state.answers.habits.any(it => it.topic == step.topic) }
+fn is_answered(step: Step) -> Bool {
+  match step {
+    :together => not state.answers.programs().is_empty()
+    else => state.answers.habits.any(it => it.topic == step.topic)
+  }
+}
+
+fn is_worth_asking(step: Step) -> Bool { step != :together or state.answers.programs().size > 1 }
 
 pub view Progress(current: Step) {
   <nav class="progress" aria-label="Steps">
@@ -30,10 +38,10 @@ pub view Progress(current: Step) {
 
 pub view BackAndNext(current: Step) {
   <footer class="onward">
-    if Step.all.get(Int(current) - 1) is some(previous) {
+    if Step.all[..Int(current)].last_where(is_worth_asking) is some(previous) {
       <a class="button ghost" href="?step={previous.name}"><Icon name={icons.arrow_left}/>"Back"</a>
     }
-    if Step.all.get(Int(current) + 1) is some(next) {
+    if Step.all[Int(current) + 1..].first_where(is_worth_asking) is some(next) {
       <a class="button next" class.primary={is_answered(current)} href="?step={next.name}">
         if is_answered(current) { "Next" } else { "Skip" }
         <Icon name={icons.arrow_right}/>
