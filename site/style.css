@@ -10,6 +10,8 @@
 }
 
 :root, body { background: var(--paper) }
+h1, h2, h3, p, ul, dl, dd, li { margin: 0 }
+ul { padding: 0; list-style: none }
 
 .page {
   display: grid;

@@ -1,4 +1,5 @@
 import icons { Icon }
+import ./views/budget { Budget }
 import ./views/question { Question }
 import ./views/sidebar { Sidebar }
 import ./views/steps { BackAndNext, Progress, Step }
@@ -14,8 +15,11 @@ view Page(step: Step = :programs) at "/" {
     <Progress current={step}/>
     <main class="with-sidebar">
       <div class="step">
-        if step.topic is some(topic) { <Question topic={topic}/> }
-        if step == :together { <Together/> }
+        match step {
+          :together => <Together/>
+          :budget => <Budget/>
+          else => if step.topic is some(topic) { <Question topic={topic}/> }
+        }
         <BackAndNext current={step}/>
       </div>
       <Sidebar/>

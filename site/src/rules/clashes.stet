@@ -1,6 +1,6 @@
 // Explains why nothing fits, by finding small sets of needs that can't be met together.
 import ./builds { anything_fits }
-import ./features { Feature, Needs }
+import ./features { Feature, Needs, without }
 import ./laptops { Laptop }
 
 // No laptop meets all of these needs, but one would if any of them were left out.
@@ -39,10 +39,5 @@ fn subsets(needs: Needs) -> List<Needs> {
 
 fn including(take needs: Needs, feature: Feature, limit: Int) -> Needs {
   needs[feature] = limit
-  needs
-}
-
-fn without(take needs: Needs, feature: Feature) -> Needs {
-  _ = needs.swap_remove(feature)
   needs
 }

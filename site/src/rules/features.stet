@@ -27,3 +27,8 @@ pub fn Feature.is_met(self, amount: Int, limit: Int) -> Bool {
 
   if @is_less_better { amount <= limit } else { amount >= limit }
 }
+
+pub fn without(take needs: Needs, feature: Feature) -> Needs {
+  _ = needs.swap_remove(feature)
+  needs
+}

@@ -11,11 +11,13 @@ pub table Step | label: Str | topic: Topic? {
   travel       | "Travel"   | :travel
   battery      | "Battery"  | :outlets
   screen       | "Screen"   | :screen
+  budget       | "Budget"   | none
 }
 
 fn is_answered(step: Step) -> Bool {
   match step {
     :together => not state.answers.programs().is_empty()
+    :budget => state.answers.budget is not none
     else => state.answers.habits.any(it => it.topic == step.topic)
   }
 }

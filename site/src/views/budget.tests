@@ -1,0 +1,34 @@
+import test_tabs { css }
+import ../rules/answers { Answers }
+import ../rules/builds { all_builds }
+import ../rules/catalog { catalog }
+import ./visits { open_with }
+
+expect catalog.flat_map(all_builds).all(it => it.price() < slider_end)
+
+test "the chart has the prices with upgrades, and dims those that are over budget" with test_tabs {
+  tab = open_with("budget", Answers { habits: [:many_photos, :sketching] })
+  expect tab.texts(css(".amount")) == ["No limit"]
+  expect tab.texts(css(".budget .name"))
+    == ["Penny Flip 13 $649", "Gesso Sketch 14 $1,139", "Gesso Easel 16 $1,849"]
+  tab.type("Most you'd spend", "900")
+  expect tab.texts(css(".amount")) == ["$900"]
+  expect tab.texts(css(".over b")) == ["$1,139", "$1,849"]
+  expect tab.texts(css(".tally")) == ["1 of 20 laptops fit, from $649"]
+
+  // The Sketch's $90 upgrade is a fiftieth of the chart, and the budget is a fifth.
+  expect tab.attribute(css("li:nth-child(2) .extra"), "style") == "width: 2%;"
+  expect tab.attribute(css("li:nth-child(2) .limit"), "style") == "left: 20%;"
+}
+
+test "the far end of the slider lifts the limit" with test_tabs {
+  tab = open_with("budget", Answers { budget: 500 })
+  expect tab.texts(css(".need strong")) == ["$500 or less"]
+  tab.type("Most you'd spend", "4500")
+  expect tab.texts(css(".amount")) == ["No limit"] and tab.count(css(".need")) == 0
+}
+
+test "it says so when money isn't the trouble" with test_tabs {
+  tab = open_with("budget", Answers { habits: [:flights, :large_text] })
+  expect tab.has_text(css(".budget"), "No laptop meets your other needs at any price.")
+}
