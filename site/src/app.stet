@@ -1,6 +1,7 @@
 import icons { Icon }
 import ./views/budget { Budget }
 import ./views/question { Question }
+import ./views/results { Results }
 import ./views/sidebar { Sidebar }
 import ./views/steps { BackAndNext, Progress, Step }
 import ./views/together { Together }
@@ -13,16 +14,22 @@ view Page(step: Step = :programs) at "/" {
       <a class="wordmark" href="/"><Icon name={icons.laptop}/>"Find Me a Laptop"</a>
     </header>
     <Progress current={step}/>
-    <main class="with-sidebar">
-      <div class="step">
-        match step {
-          :together => <Together/>
-          :budget => <Budget/>
-          else => if step.topic is some(topic) { <Question topic={topic}/> }
-        }
-        <BackAndNext current={step}/>
-      </div>
-      <Sidebar/>
+    <main class="step">
+      if step == :results { <Results/> } else { <Interview step={step}/> }
     </main>
+  </div>
+}
+
+view Interview(step: Step) {
+  <div class="with-sidebar">
+    <div class="step">
+      match step {
+        :together => <Together/>
+        :budget => <Budget/>
+        else => if step.topic is some(topic) { <Question topic={topic}/> }
+      }
+      <BackAndNext current={step}/>
+    </div>
+    <Sidebar/>
   </div>
 }

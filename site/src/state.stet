@@ -12,6 +12,7 @@ live saved = storage.slot("search", Search {})
 pub live answers = @saved.value.answers
 pub live wishes = @saved.value.wishes()
 pub live needs = @saved.value.needs()
+pub live recommendations = @saved.value.recommendations(catalog)
 pub live matches = builds.matches(catalog, @needs)
 
 pub live matches_at_any_price =

@@ -12,6 +12,7 @@ pub table Step | label: Str | topic: Topic? {
   battery      | "Battery"  | :outlets
   screen       | "Screen"   | :screen
   budget       | "Budget"   | none
+  results      | "Results"  | none
 }
 
 fn is_answered(step: Step) -> Bool {
@@ -44,8 +45,18 @@ pub view BackAndNext(current: Step) {
       <a class="button ghost" href="?step={previous.name}"><Icon name={icons.arrow_left}/>"Back"</a>
     }
     if Step.all[Int(current) + 1..].first_where(is_worth_asking) is some(next) {
-      <a class="button next" class.primary={is_answered(current)} href="?step={next.name}">
-        if is_answered(current) { "Next" } else { "Skip" }
+      <a
+        class="button next"
+        class.primary={next == :results or is_answered(current)}
+        href="?step={next.name}"
+      >
+        if next == :results {
+          "Find my laptop"
+        } else if is_answered(current) {
+          "Next"
+        } else {
+          "Skip"
+        }
         <Icon name={icons.arrow_right}/>
       </a>
     }
