@@ -1,4 +1,5 @@
 import icons { Icon }
+import widgets/toasts
 import ./views/budget { Budget }
 import ./views/question { Question }
 import ./views/results { Results }
@@ -17,6 +18,7 @@ view Page(step: Step = :programs) at "/" {
     <main class="step">
       if step == :results { <Results/> } else { <Interview step={step}/> }
     </main>
+    <toasts.ToastList/>
   </div>
 }
 

@@ -1,15 +1,19 @@
 // The buyer's search, which is kept in the browser, and all the ways to change it.
 import storage
+import widgets/toasts
+import ./rules/answers { Answers }
 import ./rules/builds
 import ./rules/catalog { catalog }
+import ./rules/compromises { Compromise }
 import ./rules/features { Feature, without }
 import ./rules/habits { Habit }
-import ./rules/search { Search }
+import ./rules/search { Recommendation, Search }
 import ./rules/wishes { wish_for }
 
 live saved = storage.slot("search", Search {})
 
 pub live answers = @saved.value.answers
+pub live agreed = @saved.value.agreed
 pub live wishes = @saved.value.wishes()
 pub live needs = @saved.value.needs()
 pub live recommendations = @saved.value.recommendations(catalog)
@@ -20,12 +24,31 @@ pub live matches_at_any_price =
 
 pub fn reasons_for(feature: Feature) -> List<Habit> { wish_for(@answers, feature)?.reasons else [] }
 
+pub fn compromises(firm: [Feature]) -> List<Compromise> { @saved.value.compromises(catalog, firm) }
+
+pub fn recommendations_with(compromise: Compromise) -> List<Recommendation> {
+  Search { answers: @answers, agreed: compromise }.recommendations(catalog)
+}
+
+pub fn agree_to(compromise: Compromise) { @saved.change(it => it.agreed = copy compromise) }
+
 pub fn set_habit(habit: Habit, is_chosen: Bool) {
-  @saved.change(it => if is_chosen { it.answers.choose(habit) } else { it.answers.drop(habit) })
+  revise(it => if is_chosen { it.choose(habit) } else { it.drop(habit) })
 }
 
 pub fn set_run_alone(program: Habit, is_alone: Bool) {
-  @saved.change(it => it.answers.set_run_alone(program, is_alone))
+  revise(it => it.set_run_alone(program, is_alone))
 }
 
-pub fn set_budget(budget: u16?) { @saved.change(it => it.answers.budget = budget) }
+pub fn set_budget(budget: u16?) { revise(it => it.budget = budget) }
+
+fn revise(change: pure fn(edit Answers)) {
+  was_dropped = @saved.change(search => {
+    change(edit search.answers)
+    search.review_compromise(catalog)
+  })
+
+  if was_dropped {
+    toasts.show("Your answers changed, so we've set your compromise aside.")
+  }
+}

@@ -23,6 +23,19 @@ pub fn find_clashes(laptops: [Laptop], needs: Needs) -> List<Needs> {
   found
 }
 
+// Returns up to three of the clashes, each of which names a need that the earlier ones don't.
+pub fn most_telling(clashes: [Needs]) -> List<Needs> {
+  claim every clash in result { clashes.has(clash) }
+
+  var chosen = List<Needs>()
+  for clash in clashes {
+    is_news = clash.any((feature, _) => not chosen.any(it => it.has(feature)))
+    if is_news and chosen.size < 3 { chosen.push(clash) }
+  }
+
+  chosen
+}
+
 pub spec fn is_part_of(part: Needs, whole: Needs) -> Bool {
   every feature, limit in part { whole.get(feature) == limit }
 }

@@ -21,3 +21,9 @@ test "there's a clash exactly when nothing fits" (seeds: List<(Feature, u8)>) {
   needs = likely_needs(seeds)
   expect find_clashes(catalog, needs).is_empty() == anything_fits(catalog, needs)
 }
+
+test "a clash isn't shown if earlier ones have named all of its needs" {
+  pairs = [(Feature.pen, Feature.weight), (:pen, :price), (:weight, :price), (:screen, :price)]
+  clashes = pairs.map(it => needs_of([(it.0, 1), (it.1, 1)]))
+  expect most_telling(clashes) == [clashes[0], clashes[1], clashes[3]]
+}

@@ -14,10 +14,7 @@ pub view Card(shown: Recommendation) {
   <article class="panel" aria-label={laptop.name}>
     <header>
       <div class="stage"><Portrait laptop={laptop}/></div>
-      <p class="merits">
-        for merit in shown.merits { <span class="badge primary">{merit.label}</span> }
-        if shown.merits.is_empty() { <span class="badge">"Also fits"</span> }
-      </p>
+      <Badges shown={shown}/>
       <div class="title"><h2>{laptop.name}</h2><p class="price">{dollars(shown.price)}</p></div>
       <p class="muted">{laptop.blurb}</p>
     </header>
@@ -30,13 +27,30 @@ pub view Card(shown: Recommendation) {
   </article>
 }
 
-view Spec(build: Build, feature: Feature) {
-  amount = build.amount(feature)
+view Badges(shown: Recommendation) {
+  <p class="merits">
+    if state.matches.size == 1 {
+      <span class="badge primary">"The only match"</span>
+    } else if shown.merits.is_empty() {
+      <span class="badge">"Also fits"</span>
+    } else {
+      for merit in shown.merits { <span class="badge primary">{merit.label}</span> }
+    }
+    if is_conceded(shown.build, :price) {
+      <span class="badge warning conceded">"Over budget, as agreed"</span>
+    }
+  </p>
+}
 
+fn is_conceded(build: Build, feature: Feature) -> Bool {
+  state.wishes.get(feature) is some(wished) and not feature.is_met(build.amount(feature), wished)
+}
+
+view Spec(build: Build, feature: Feature) {
   <div>
     <dt><Icon name={feature_icon(feature)}/>{feature.label}</dt>
-    <dd>{measure(feature, amount)}</dd>
-    if state.wishes.get(feature) is some(wished) and not feature.is_met(amount, wished) {
+    <dd>{measure(feature, build.amount(feature))}</dd>
+    if is_conceded(build, feature) {
       <dd class="conceded">"A compromise"</dd>
     }
   </div>

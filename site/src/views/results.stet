@@ -1,6 +1,8 @@
 // The laptops that are recommended.
 import ../state
 import ./card { Card }
+import ./impasse { Impasse }
+import ./offer { Agreement }
 import ./question { Heading }
 import ./sidebar { NeedList }
 
@@ -17,11 +19,22 @@ fn explanation() -> Text {
 
   count = state.matches.size
   found = if count == 1 { "Just one laptop meets" } else { "{count} laptops meet" }
-  "{found} your needs. We only add an upgrade if one of your answers calls for it."
+  needs = if state.agreed.is_empty() {
+    "all your needs"
+  } else {
+    "your needs, with this compromise"
+  }
+
+  "{found} {needs}. We only add an upgrade if one of your answers calls for it."
 }
 
 pub view Results() {
+  if state.recommendations.is_empty() { <Impasse/> } else { <Recommendations/> }
+}
+
+view Recommendations() {
   <Heading title={headline(state.recommendations.size)} detail={explanation()}/>
+  if not state.agreed.is_empty() { <Agreement/> }
   <div class="cards">
     for shown in state.recommendations key shown.build.laptop.name { <Card shown={shown}/> }
   </div>

@@ -13,7 +13,7 @@ const busy_commuter = Answers {
 test "the recommendations have their names, merits and prices" {
   tab = open_with("results", busy_commuter)
   expect tab.texts(css("h1")) == ["Three laptops for you"]
-  expect tab.has_text(css("hgroup"), "3 laptops meet your needs.")
+  expect tab.has_text(css("hgroup"), "3 laptops meet all your needs.")
   expect tab.texts(css("article h2")) == ["Oakum Tinker 14", "Aloft Tern 14", "Aloft Heron 16"]
   expect tab.texts(css(".merits .badge"))
     == ["Lowest price", "Lightest", "Longest battery", "Also fits"]

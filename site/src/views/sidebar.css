@@ -19,4 +19,5 @@ aside { display: grid; gap: 0.75rem }
 
 .need { display: grid; grid-template-columns: auto 1fr; column-gap: 0.65rem; line-height: 1.35 }
 .need small { grid-column: 2; color: var(--muted-foreground) }
+.need .conceded { color: var(--warning) }
 .symbol { grid-row: span 2; color: var(--primary-text); font-size: 1.1rem }

@@ -50,6 +50,10 @@ pub view Need(feature: Feature, limit: Int) {
   <div class="need">
     <span class="symbol"><Icon name={feature_icon(feature)}/></span>
     <strong>{describe(feature, limit)}</strong>
-    <small>{because(state.reasons_for(feature))}</small>
+    if state.wishes.get(feature) is some(wished) and wished != limit {
+      <small class="conceded">"a compromise, in place of “{describe(feature, wished)}”"</small>
+    } else {
+      <small>{because(state.reasons_for(feature))}</small>
+    }
   </div>
 }

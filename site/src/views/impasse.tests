@@ -1,0 +1,96 @@
+import test_tabs { css, open_tab, role }
+import ../rules/answers { Answers }
+import ./visits { open_with }
+
+with test_tabs
+
+const big_light_and_cheap = Answers { habits: [:web, :commute, :large_text], budget: 1000 }
+const spend_more = "I can live with this: Spend $1,349"
+const set_aside = "Your answers changed, so we've set your compromise aside."
+
+test "the clash names just the wishes at fault, and each offer says what it costs and brings" {
+  tab = open_with("results", big_light_and_cheap)
+  expect tab.texts(css(".clash h2")) == ["You can have any 2 of these, but not all 3."]
+  expect tab.texts(css(".clash strong")) == ["16-inch screen", "3.5 lb or less", "$1,000 or less"]
+  expect tab.texts(css(".offer h3")) == [
+    "Work on a 14-inch screen",
+    "Spend $1,349",
+    "Carry 5.4 lb",
+    "Work on a 15-inch screen",
+    "Carry 3.8 lb",
+  ]
+  expect tab.texts(css(".terms p"))[1..3] == [
+    "That's $349 over your $1,000 budget.",
+    "That's 1.9 lb more than the 3.5 lb that you wanted.",
+  ]
+  expect tab.texts(css(".returning")) == [
+    "Penny Campus 14 $549",
+    "Oakum Tinker 14 $899",
+    "Aloft Heron 16 $1,349",
+    "Oakum Hearth 17 $649",
+    "Oakum Ledger 15 $729",
+  ]
+}
+
+test "each offer leads to the laptops that it promised, and can be taken back" {
+  tab = open_with("results", big_light_and_cheap)
+  for place in 1..=4 {
+    promised = tab.texts(css(".offer:nth-child({place}) .returning b"))
+    terms = tab.texts(css(".offer:nth-child({place}) h3"))
+    tab.click(css(".offer:nth-child({place}) button"))
+    expect not promised.is_empty() and tab.texts(css(".price")) == promised
+    expect tab.texts(css(".agreement h3")) == terms
+    expect tab.count(css("article:first-child .conceded")) == terms.size
+    tab.click("Choose differently")
+  }
+}
+
+test "offers leave firm wishes alone, and a buyer who's firm on a whole clash is told" {
+  tab = open_with("results", big_light_and_cheap)
+  tab.click("16-inch screen")
+  tab.click("$1,000 or less")
+  expect tab.texts(css(".offer h3")) == ["Carry 5.4 lb"]
+  tab.click("3.5 lb or less")
+  expect tab.count(css(".offer")) == 0 and tab.has_text(css(".stuck"), "has to give")
+  tab.click("$1,000 or less")
+  expect tab.texts(css(".offer h3")) == ["Spend $1,349"]
+}
+
+test "a compromise outlasts a reload, but not a change to the wish that it relaxed" {
+  tab = open_with("results", big_light_and_cheap)
+  tab.click(spend_more)
+  tab.reload()
+  expect tab.texts(css(".need small")).last() == "a compromise, in place of “$1,000 or less”"
+  tab.click(role(:link, "Budget"))
+  tab.type("Most you'd spend", "900")
+  expect tab.is_visible(set_aside)
+  tab.type("Most you'd spend", "1000")
+  tab.click("Find my laptop")
+  expect tab.texts(css("h1")) == ["No laptop does all of that"]
+}
+
+test "two tabs work on one search" {
+  first = open_with("results", big_light_and_cheap)
+  second = open_tab("/?step=travel")
+  first.click(spend_more)
+  expect second.texts(css(".tally")) == ["1 of 20 laptops fit, from $1,349"]
+  second.click("Desk to sofa")
+  expect first.texts(css(".price")) == ["$649"] and first.count(css(".agreement")) == 0
+}
+
+test "a budget of nothing is a clash by itself" {
+  tab = open_with("results", Answers { budget: 0 })
+  expect tab.texts(css(".clash h2")) == ["No laptop in the catalog manages this."]
+  expect tab.texts(css(".offer h3")) == ["Spend $329"]
+}
+
+test "clashes after the third are only counted" {
+  // The four are the budget by itself, graphics with weight, battery with pen, and pen with weight.
+  tab = open_with("results", Answers {
+    habits: [:online_games, :flights, :long_haul, :sketching],
+    budget: 300,
+  })
+
+  expect tab.count(css(".clash")) == 3
+  expect tab.has_text(css(".others"), "We found 1 more clash.")
+}

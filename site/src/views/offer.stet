@@ -1,0 +1,81 @@
+// A compromise, as it's offered and once it's been agreed to.
+import icons { Icon }
+import ../rules/compromises { Compromise, Concession }
+import ../rules/features { Feature }
+import ../state
+import ../wording { dollars, measure }
+import ./drawings { Portrait }
+
+table request(feature: Feature, amount: Str) -> Text {
+  :processor          | _ => "Settle for a {amount.lower_ascii()} processor"
+  :graphics           | _ => "Settle for {amount.lower_ascii()} graphics"
+  :memory or :storage | _ => "Get by with {amount} of {feature.name}"
+  :battery            | _ => "Plug in after {amount}"
+  :screen             | _ => "Work on a {amount} screen"
+  :color              | _ => "Do without true color"
+  :pen                | _ => "Do without a pen"
+  :weight             | _ => "Carry {amount}"
+  :price              | _ => "Spend {amount}"
+}
+
+fn consequence(feature: Feature, given: Concession) -> Text {
+  wished = measure(feature, given.wished)
+  gap = measure(feature, (given.accepted - given.wished).abs())
+  match feature {
+    :processor => "A {wished.lower_ascii()} one would finish your heavy jobs sooner."
+    :graphics => "You'd turn down settings that {wished.lower_ascii()} graphics could handle."
+    :memory => "That's {gap} short of {wished}, so it will slow down when you're busiest."
+    :storage => "The other {gap} would go on an external drive, or in the cloud."
+    :battery => "You wanted {wished}, so pack the charger."
+    :screen => "There's less room than on the {wished} one that you wanted."
+    :color => "You'd check your prints on another screen."
+    :pen => "You'd sketch on paper, or on a separate tablet."
+    :weight => "That's {gap} more than the {wished} that you wanted."
+    :price => "That's {gap} over your {wished} budget."
+  }
+}
+
+view Terms(compromise: Compromise) {
+  <ul class="terms">
+    for feature, given in compromise {
+      <li>
+        <h3>{request(feature, measure(feature, given.accepted))}</h3>
+        <p class="muted">{consequence(feature, given)}</p>
+      </li>
+    }
+  </ul>
+}
+
+pub view Offer(compromise: Compromise) {
+  live returning = state.recommendations_with(compromise)
+  live requests =
+    compromise.map((feature, given) => request(feature, measure(feature, given.accepted)))
+
+  <article class="panel offer">
+    <Terms compromise={compromise}/>
+    <p class="eyebrow">"Brings back"</p>
+    for shown in @returning key shown.build.laptop.name {
+      <div class="returning">
+        <Portrait laptop={shown.build.laptop}/>
+        <p>"{shown.build.laptop.name} " <b>{dollars(shown.price)}</b></p>
+      </div>
+    }
+    <button
+      class="primary"
+      aria-label="I can live with this: {@requests.join(". ")}"
+      on.click={state.agree_to(compromise)}
+    >
+      "I can live with this"
+    </button>
+  </article>
+}
+
+pub view Agreement() {
+  <section class="agreement" aria-label="Your compromise">
+    <p class="eyebrow">"You agreed to"</p>
+    <Terms compromise={state.agreed}/>
+    <button on.click={state.agree_to(Map())}>
+      <Icon name={icons.undo_2}/>"Choose differently"
+    </button>
+  </section>
+}
