@@ -1,5 +1,6 @@
 import icons { Icon }
 import widgets/toasts
+import ./views/browse { Browse }
 import ./views/budget { Budget }
 import ./views/question { Question }
 import ./views/results { Results }
@@ -16,7 +17,11 @@ view Page(step: Step = :programs) at "/" {
     </header>
     <Progress current={step}/>
     <main class="step">
-      if step == :results { <Results/> } else { <Interview step={step}/> }
+      match step {
+        :results => <Results/>
+        :catalog => <Browse/>
+        else => <Interview step={step}/>
+      }
     </main>
     <toasts.ToastList/>
   </div>

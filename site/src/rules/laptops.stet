@@ -1,4 +1,5 @@
 // A model of laptop, and the upgrades that it's sold with.
+import fields
 import ./features { Feature }
 
 pub type Price = Int where 1 <= it <= 9999
@@ -22,6 +23,8 @@ pub data Specs {
   weight: u8,
   price: Price,
 }
+
+pub Specs is fields.Fields
 
 pub data Laptop { name: Text, blurb: Text, finish: Finish, base: Specs, upgrades: List<Upgrade> }
   where every upgrade in upgrades {

@@ -13,6 +13,7 @@ pub table Step | label: Str | topic: Topic? {
   screen       | "Screen"   | :screen
   budget       | "Budget"   | none
   results      | "Results"  | none
+  catalog      | "Catalog"  | none
 }
 
 fn is_answered(step: Step) -> Bool {
