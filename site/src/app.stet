@@ -1,7 +1,11 @@
 import icons { Icon }
+import router
 import widgets/toasts
+import ./rules/answers { Answers }
+import ./state
 import ./views/browse { Browse }
 import ./views/budget { Budget }
+import ./views/examples { Examples }
 import ./views/question { Question }
 import ./views/results { Results }
 import ./views/sidebar { Sidebar }
@@ -14,6 +18,9 @@ view Page(step: Step = :programs) at "/" {
   <div class="page">
     <header class="masthead">
       <a class="wordmark" href="/"><Icon name={icons.laptop}/>"Find Me a Laptop"</a>
+      <button class="ghost" disabled={state.answers == Answers {}} on.click={start_over()}>
+        <Icon name={icons.rotate_ccw}/>"Start over"
+      </button>
     </header>
     <Progress current={step}/>
     <main class="step">
@@ -23,6 +30,9 @@ view Page(step: Step = :programs) at "/" {
         else => <Interview step={step}/>
       }
     </main>
+    <footer class="muted">
+      <small>"The laptops and their prices are made up. Your answers stay in this browser."</small>
+    </footer>
     <toasts.ToastList/>
   </div>
 }
@@ -36,7 +46,13 @@ view Interview(step: Step) {
         else => if step.topic is some(topic) { <Question topic={topic}/> }
       }
       <BackAndNext current={step}/>
+      if step == :programs { <Examples/> }
     </div>
     <Sidebar/>
   </div>
+}
+
+fn start_over() {
+  state.start_with(Answers {}, "We've cleared your answers.")
+  router.push("/")
 }

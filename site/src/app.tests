@@ -27,3 +27,54 @@ test "a question with one answer keeps only the latest" {
 test "an address with an unknown step opens the first question" {
   expect open_tab("/?step=nonsense").texts(css("h1")) == ["What do you do all day?"]
 }
+
+test "starting over clears the answers, and Undo brings them back with their compromise" {
+  tab = open_tab("/")
+  expect tab.is_disabled("Start over")
+  tab.click("A filmmaker who wants it all")
+  tab.click("I can live with this: Settle for built-in graphics")
+  tab.click("Start over")
+  expect tab.texts(css(".tally")) == ["20 of 20 laptops fit, from $329"]
+  tab.click("Undo")
+  expect tab.texts(css(".tally")) == ["1 of 20 laptops fit, from $1,329"]
+}
+
+test "Undo is withdrawn once it would erase a new answer, from this tab or another" {
+  tab = open_tab("/")
+  other = if each(true, false) { open_tab("/") } else { tab }
+  tab.click("Programming")
+  tab.click("Start over")
+  expect tab.is_visible("Undo")
+  other.click("Video calls")
+  expect not tab.is_visible("Undo")
+}
+
+test "an example goes straight to its results, and doesn't cost the buyer their own answers" {
+  tab = open_tab("/")
+  tab.click("3D design")
+  tab.click("A student")
+  expect tab.texts(css(".price")) == ["$979", "$999", "$1,149"]
+  tab.click("Undo")
+  expect tab.texts(css(".price")) == ["$2,149", "$2,449", "$2,599"]
+}
+
+test "saved answers that can't be read give a fresh start" {
+  tab = open_tab("/")
+  tab.store(:local, "search", `{"answers":{"habits":["juggling"]}}`)
+  tab.reload()
+  tab.click("Programming")
+  expect tab.is_checked("Programming")
+}
+
+test "the page still works if the browser won't save" {
+  tab = open_tab("/")
+  tab.set_storage_full(true)
+  tab.click("3D design")
+  tab.click("Dozens of tabs")
+  expect tab.is_visible("24 GB of memory")
+}
+
+test "clicking about at random breaks nothing" {
+  set_time_limit(120s)
+  open_tab("/").run_random_steps(100)
+}

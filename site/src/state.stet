@@ -10,7 +10,8 @@ import ./rules/habits { Habit }
 import ./rules/search { Recommendation, Search }
 import ./rules/wishes { wish_for }
 
-live saved = storage.slot("search", Search {})
+// Any later change stops `start_with`, so that its Undo can't erase that change.
+live saved = storage.slot("search", Search {}, on.outside_change: start_with.stop())
 
 pub live answers = @saved.value.answers
 pub live agreed = @saved.value.agreed
@@ -30,7 +31,10 @@ pub fn recommendations_with(compromise: Compromise) -> List<Recommendation> {
   Search { answers: @answers, agreed: compromise }.recommendations(catalog)
 }
 
-pub fn agree_to(compromise: Compromise) { @saved.change(it => it.agreed = copy compromise) }
+pub fn agree_to(compromise: Compromise) {
+  start_with.stop()
+  @saved.change(it => it.agreed = copy compromise)
+}
 
 pub fn set_habit(habit: Habit, is_chosen: Bool) {
   revise(it => if is_chosen { it.choose(habit) } else { it.drop(habit) })
@@ -43,6 +47,7 @@ pub fn set_run_alone(program: Habit, is_alone: Bool) {
 pub fn set_budget(budget: u16?) { revise(it => it.budget = budget) }
 
 fn revise(change: pure fn(edit Answers)) {
+  start_with.stop()
   was_dropped = @saved.change(search => {
     change(edit search.answers)
     search.review_compromise(catalog)
@@ -51,4 +56,14 @@ fn revise(change: pure fn(edit Answers)) {
   if was_dropped {
     toasts.show("Your answers changed, so we've set your compromise aside.")
   }
+}
+
+// Replaces the whole search, and offers to bring it back.
+pub action start_with(fresh: Answers, notice: Text) {
+  restart if running
+
+  previous = copy @saved.value
+  @saved.set(Search { answers: fresh })
+  if previous.answers == Answers {} { return }
+  if await toasts.show_with_button(notice, "Undo") { @saved.set(previous) }
 }
