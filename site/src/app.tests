@@ -1,4 +1,6 @@
 import test_tabs { css, open_tab }
+import ./rules/habits { Habit }
+import ./views/visits { open_with }
 
 with test_tabs
 
@@ -77,4 +79,21 @@ test "the page still works if the browser won't save" {
 test "clicking about at random breaks nothing" {
   set_time_limit(120s)
   open_tab("/").run_random_steps(100)
+}
+
+test "every screen fits a phone, even for a buyer who asks for everything" {
+  set_time_limit(120s)
+  var greedy = Answers { budget: 500 }
+  for habit in Habit.all { greedy.choose(habit) }
+  tab = open_with("programs", greedy)
+  tab.resize(360, 740)
+  for step in Step.all {
+    tab.visit("/?step={step.name}")
+    expect tab.count(css("h1")) == 1 and not tab.overflows_horizontally(css("html"))
+  }
+
+  // Agreeing from far down the page has to bring the buyer back up to the result.
+  tab.visit("/?step=results")
+  tab.click(css(".offer:last-child button"))
+  expect tab.bounding_box(css("h1")).y > 0.0 and not tab.overflows_horizontally(css("html"))
 }

@@ -1,6 +1,6 @@
-.budget { display: grid; gap: 0.75rem; --names: 12rem }
+.budget { display: grid; gap: 0.75rem }
 
-.control, li { display: grid; grid-template-columns: var(--names) minmax(0, 1fr); align-items: center }
+.control, li { display: grid; grid-template-columns: 12rem minmax(0, 1fr); align-items: center }
 .control input { width: 100%; margin: 0 }
 .amount { font: 600 2.2rem var(--font-display); white-space: nowrap }
 
@@ -21,5 +21,7 @@ li { font-size: 0.85rem }
 .legend i { display: inline-block; width: 0.7rem; height: 0.7rem; margin-inline: 1rem 0.35rem }
 
 @media (width < 40rem) {
-  .budget { --names: 10.5rem }
+  .control, li { grid-template-columns: minmax(0, 1fr) }
+  .track { height: 1rem }
+  .name { padding-inline: 8px }
 }

@@ -3,7 +3,7 @@
 .lid { transform-origin: 60px 67px; transition: scale 0.45s ease-in-out }
 .wallpaper { transition: opacity 0.3s }
 
-.closed { opacity: 0.4; filter: grayscale(1) }
+.closed { opacity: 0.6; filter: grayscale(1) }
 .closed .lid { scale: 1.2 0.08 }
 .closed .wallpaper { opacity: 0 }
 

@@ -8,6 +8,7 @@
   margin-bottom: 0.6rem;
   color: var(--warning);
   font-size: 1rem;
+  text-wrap: wrap;
 }
 
 .clash ul { display: flex; flex-wrap: wrap; gap: 0.5rem }

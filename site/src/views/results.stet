@@ -39,4 +39,5 @@ view Recommendations() {
     for shown in state.recommendations key shown.build.laptop.name { <Card shown={shown}/> }
   </div>
   <section class="panel stack"><NeedList/></section>
+  <p><a href="?step=catalog">"See how the rest of the catalog compares"</a></p>
 }

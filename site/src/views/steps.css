@@ -16,13 +16,16 @@
 .progress .answered { border-color: color-mix(in oklab, var(--ring) 45%, var(--border)) }
 .progress [aria-current] { border-color: var(--ring); color: var(--foreground); font-weight: 600 }
 
-.onward { display: flex; gap: 1rem }
+.onward { display: flex; align-items: center; gap: 0.5rem }
+.count { display: none; color: var(--muted-foreground); white-space: nowrap }
 .onward .button { min-height: 2.75rem; padding-inline: 1.25rem }
 .next { margin-inline-start: auto }
 
 @media (width < 40rem) {
-  .progress a { min-width: 0 }
+  .progress a { min-width: 0; white-space: nowrap }
   .progress [aria-current] { flex: 3 }
   .progress a:not([aria-current]) span { display: block; overflow: hidden; opacity: 0 }
+  .count { display: inline }
+  .onward .button { padding-inline: 0.75rem }
   .onward { position: sticky; bottom: 0; padding-block: 0.75rem; background: var(--paper) }
 }

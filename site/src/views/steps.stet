@@ -45,6 +45,8 @@ pub view BackAndNext(current: Step) {
     if Step.all[..Int(current)].last_where(is_worth_asking) is some(previous) {
       <a class="button ghost" href="?step={previous.name}"><Icon name={icons.arrow_left}/>"Back"</a>
     }
+    // On a phone, the sidebar is out of sight below the question.
+    <span class="count">{state.matches.size.with_noun("match", "matches")}</span>
     if Step.all[Int(current) + 1..].first_where(is_worth_asking) is some(next) {
       <a
         class="button next"

@@ -1,6 +1,6 @@
 figure { width: min(100%, 42rem); margin: 0.5rem auto 0 }
 figcaption { margin-top: 1rem; font-size: 1rem; text-align: center }
-figcaption strong { color: var(--foreground) }
+figcaption strong { color: var(--foreground); white-space: nowrap }
 
 .desktop {
   display: flex;
