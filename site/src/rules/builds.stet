@@ -18,6 +18,14 @@ pub fn Build.price(self) -> Int { @laptop.base.price + @upgrades.sum(it => it.pr
 pub fn Build.weight(self) -> Int { @laptop.base.weight + @upgrades.sum(it => Int(it.weight)) }
 
 pub fn Build.amount(self, feature: Feature) -> Int {
+  claim every upgrade in @upgrades {
+    if upgrade.feature == feature { result == upgrade.amount }
+  }
+
+  claim if not feature.is_less_better and @upgrades.all(it => it.feature != feature) {
+    result == @laptop.base.amount(feature)
+  }
+
   match feature {
     :price => @price()
     :weight => @weight()

@@ -22,7 +22,10 @@ pub fn Search.needs(self) -> Needs { relax(@wishes(), @agreed) }
 pub fn Search.recommendations(self, laptops: [Laptop]) -> List<Recommendation> {
   claim result.size <= 3
   claim result.is_empty() == not anything_fits(laptops, @needs())
-  claim every shown in result { @is_honored_by(shown.build) }
+  claim every shown in result {
+    laptops.has(shown.build.laptop) and @is_honored_by(shown.build)
+  }
+
   claim every shown in result { @is_priced_fairly(shown) }
 
   recommend(laptops, @needs()).map(pick => Recommendation {

@@ -35,14 +35,23 @@ pub fn wish_for(answers: Answers, feature: Feature) -> Wish? {
     }
   }
 
+  // Everything has to be stored at once, and programs that are open together share the memory.
+  claim if feature == :storage and result is some(wish) {
+    wish.limit >= room_for(answers.chosen(), feature)
+  }
+
+  claim if feature == :memory and result is some(wish) {
+    wish.limit >= room_for(answers.open_together(), feature)
+  }
+
   claim if feature == :price { result?.limit == answers.budget.map(it => Int(it)) }
 
   if feature == :price { return Wish { limit: try answers.budget, reasons: [] } }
   asking = answers.chosen().filter(it => it.demand(feature) > 0)
   alone = try most_demanding(asking, feature)
   sharing = match feature {
-    :storage => asking
-    :memory => asking.filter(it => answers.open_together().has(it))
+    :storage => answers.chosen()
+    :memory => answers.open_together()
     else => return alone
   }
 
@@ -52,6 +61,10 @@ pub fn wish_for(answers: Answers, feature: Feature) -> Wish? {
 
 spec fn is_enough(amount: Int, habit: Habit, feature: Feature) -> Bool {
   feature.is_met(amount, Int(habit.demand(feature)) + system_share(feature))
+}
+
+spec fn room_for(habits: [Habit], feature: Feature) -> Int {
+  system_share(feature) + habits.sum(it => Int(it.demand(feature)))
 }
 
 fn most_demanding(habits: [Habit], feature: Feature) -> Wish? {
@@ -71,5 +84,11 @@ fn most_demanding(habits: [Habit], feature: Feature) -> Wish? {
 }
 
 pub fn added_up(habits: [Habit], feature: Feature) -> Wish {
-  Wish { limit: habits.sum(it => Int(it.demand(feature))) + system_share(feature), reasons: habits }
+  claim every habit in result.reasons { habits.has(habit) and habit.demand(feature) > 0 }
+  claim if result.reasons.is_empty() { result.limit == system_share(feature) }
+
+  Wish {
+    limit: habits.sum(it => Int(it.demand(feature))) + system_share(feature),
+    reasons: habits.filter(it => it.demand(feature) > 0),
+  }
 }
