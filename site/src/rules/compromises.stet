@@ -33,8 +33,8 @@ pub fn relax(needs: Needs, compromise: Compromise) -> Needs {
   relaxed
 }
 
-// Returns a few compromises that leave the `firm` features alone. Those that touch the fewest needs
-// come first, and among them the gentlest.
+// Returns a few compromises that leave the `firm` features alone. It prefers those that touch the
+// fewest needs, and among them the gentlest.
 pub fn offers(laptops: [Laptop], needs: Needs, firm: [Feature]) -> List<Compromise> {
   claim result.size <= 4
   claim every offer in result { anything_fits(laptops, relax(needs, offer)) }
@@ -51,9 +51,26 @@ pub fn offers(laptops: [Laptop], needs: Needs, firm: [Feature]) -> List<Compromi
     kept.push(candidate)
   }
 
-  kept.sort_by(it => it.size)
-  kept.truncate(max_offers)
-  kept
+  var shown = with_alternatives_first(kept.sorted_by(it => it.size))
+  shown.truncate(max_offers)
+  shown
+}
+
+// The best few compromises may all ask for the same sacrifice, which leaves no real choice. So the
+// very best is followed by those that spare each need that it gives up, starting with the sorest.
+fn with_alternatives_first(ranked: [Compromise]) -> List<Compromise> {
+  claim every compromise in result {
+    any other in ranked { identical(compromise, other) }
+  }
+
+  best = ranked.first() else return []
+  var leading: List<Compromise> = [best]
+  for feature in best.keys().sorted_by(it => -hurt(it, best[it])) {
+    if leading.any(it => not it.has(feature)) { continue }
+    leading.push(ranked.first_where(it => not it.has(feature)) else continue)
+  }
+
+  leading + ranked.filter(it => not leading.has(it))
 }
 
 // Each build on sale suggests a compromise, which is to accept it as it is.
@@ -94,12 +111,10 @@ pub fn shortfalls(build: Build, needs: Needs) -> Compromise {
 }
 
 // A rough measure of how much is given up. It only decides which compromises are worth showing.
-fn pain(compromise: Compromise) -> Int {
-  compromise
-    .map((feature, given) => {
-      10_000 * importance(feature) * (given.wished - given.accepted).abs() / max(1, given.wished)
-    })
-    .sum()
+fn pain(compromise: Compromise) -> Int { compromise.map(hurt).sum() }
+
+fn hurt(feature: Feature, given: Concession) -> Int {
+  10_000 * importance(feature) * (given.wished - given.accepted).abs() / max(1, given.wished)
 }
 
 // A tenth off the screen is felt more than a tenth off the storage, which a drive can make up for.

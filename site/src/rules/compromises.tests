@@ -24,6 +24,14 @@ test "with two separate clashes, every offer settles both" {
     == ["battery 9, price 579", "pen 0, price 1149"]
 }
 
+test "a buyer who wants the most for $900 is offered something that keeps to the budget" {
+  needs = needs_of([
+    (:processor, 4), (:graphics, 3), (:memory, 54), (:storage, 2420), (:battery, 15), (:price, 900),
+  ])
+  found = offers(catalog, needs, [])
+  expect found[0].has(:price) and not found[1].has(:price)
+}
+
 test "a concession doesn't carry over to a different limit" {
   compromise = Map.of([Feature.price], it => (it, Concession { wished: 500, accepted: 900 }))
   expect relax(needs_of([(:price, 500)]), compromise).get(:price) == 900

@@ -12,7 +12,7 @@ import ./sidebar { Need }
 pub view Impasse() {
   <Heading
     title="No laptop does all of that"
-    detail="Some of your wishes pull against each other. Here's where."
+    detail="Here's what's in the way, and what you could do about it."
   />
   <Clashes/>
   <Choices/>
