@@ -18,3 +18,11 @@ test "the catalog says what each laptop has, and why it does or doesn't fit" {
     "9 hours to 12 hours", "14-inch", "3.3 lb", "$549",
   ]
 }
+
+test "a laptop that a compromise brought back fits" {
+  tab = open_with("results", Answers { habits: [:flights, :sketching] })
+  tab.click("I can live with this: Carry 3.0 lb")
+  tab.click("See how the rest of the catalog compares")
+  expect tab.texts(css(".fits")) == ["Fits at $1,049"]
+  expect tab.texts(css("tbody tr:first-child td")).has("14-inch optional true color with a pen")
+}

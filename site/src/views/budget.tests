@@ -32,3 +32,18 @@ test "it says so when money isn't the trouble" with test_tabs {
   tab = open_with("budget", Answers { habits: [:flights, :large_text] })
   expect tab.has_text(css(".budget"), "No laptop meets your other needs at any price.")
 }
+
+test "a laptop whose upgrade takes it over the budget is dimmed" with test_tabs {
+  tab = open_with("budget", Answers { habits: [:many_photos, :sketching], budget: 600 })
+  expect tab.texts(css(".over b")) == ["$649", "$1,139", "$1,849"]
+
+  // The Flip's base price of $579 is 12.87% of the chart.
+  expect (tab.attribute(css("li:first-child .base"), "style") else "").starts_with("width: 12.86")
+}
+
+test "the chart has the laptops that a compromise brought back" with test_tabs {
+  tab = open_with("results", Answers { habits: [:flights, :large_text] })
+  tab.click("I can live with this: Carry 2.9 lb")
+  tab.visit("/?step=budget")
+  expect tab.texts(css(".budget .name")) == ["Aloft Heron 16 $1,349"]
+}
