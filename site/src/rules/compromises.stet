@@ -42,26 +42,35 @@ pub fn offers(laptops: [Laptop], needs: Needs, firm: [Feature]) -> List<Compromi
     every feature in firm { not offer.has(feature) }
   }
 
-  var kept = List<Compromise>()
-  for candidate in candidates(laptops, needs).sorted_by(pain) {
-    if firm.any(it => candidate.has(it)) { continue }
+  allowed = candidates(laptops, needs).filter(offer => firm.all(it => not offer.has(it)))
+  var shown = with_alternatives_first(rank(allowed))
+  shown.truncate(max_offers)
+  shown
+}
 
-    // There's no point in it if a gentler one gives way on only some of the same needs.
+// Leaves out a compromise if a gentler one gives way on the same needs, or on only some of them.
+fn rank(compromises: [Compromise]) -> List<Compromise> {
+  claim are_among(result, compromises)
+
+  var kept = List<Compromise>()
+  for candidate in compromises.sorted_by(pain) {
     if kept.any(gentler => gentler.all((feature, _) => candidate.has(feature))) { continue }
     kept.push(candidate)
   }
 
-  var shown = with_alternatives_first(kept.sorted_by(it => it.size))
-  shown.truncate(max_offers)
-  shown
+  kept.sorted_by(it => it.size)
+}
+
+spec fn are_among(chosen: [Compromise], all: [Compromise]) -> Bool {
+  every compromise in chosen {
+    any other in all { identical(compromise, other) }
+  }
 }
 
 // The best few compromises may all ask for the same sacrifice, which leaves no real choice. So the
 // very best is followed by those that spare each need that it gives up, starting with the sorest.
 fn with_alternatives_first(ranked: [Compromise]) -> List<Compromise> {
-  claim every compromise in result {
-    any other in ranked { identical(compromise, other) }
-  }
+  claim are_among(result, ranked)
 
   best = ranked.first() else return []
   var leading: List<Compromise> = [best]
