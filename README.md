@@ -8,7 +8,7 @@ It's written in Stet, whose pages are experimental. It needs Node 22.15 or later
 
     stet run --watch    # serves the page, and prints its address
     stet prove          # proves the claims
-    stet test           # runs the tests, two of which need Chromium
+    stet test           # runs the tests, a few of which need Chromium
     stet release        # writes it to site/dist, to be served at the top of a site
 
 ## What's proved

@@ -34,9 +34,21 @@ ul { padding: 0; list-style: none }
   white-space: nowrap;
 }
 
-.with-sidebar { display: grid; grid-template-columns: minmax(0, 1fr) 21rem; gap: 2.25rem; align-items: start }
+.with-sidebar {
+  display: grid;
+  grid-template-columns: minmax(0, 1fr) 21rem;
+  gap: 2.25rem;
+  align-items: start;
+}
+
 .step { display: grid; grid-template-columns: minmax(0, 1fr); gap: 1.25rem }
-.panel { padding: 1.25rem; border: 1px solid var(--border); border-radius: 1rem; background: var(--card) }
+
+.panel {
+  padding: 1.25rem;
+  border: 1px solid var(--border);
+  border-radius: 1rem;
+  background: var(--card);
+}
 
 @media (width < 60rem) {
   .with-sidebar { grid-template-columns: minmax(0, 1fr) }

@@ -23,8 +23,22 @@ header { display: grid; gap: 0.3rem; align-content: start }
 h2, .price { font: 600 1.5rem var(--font-display) }
 .price { color: var(--primary-text) }
 
-.specs { display: grid; grid-template-columns: repeat(3, 1fr); gap: 0.6rem 0.25rem; align-content: start }
-dt { display: flex; align-items: center; gap: 0.3rem; color: var(--muted-foreground); font-size: 0.8rem; font-weight: 400 }
+.specs {
+  display: grid;
+  grid-template-columns: repeat(3, 1fr);
+  gap: 0.6rem 0.25rem;
+  align-content: start;
+}
+
+dt {
+  display: flex;
+  align-items: center;
+  gap: 0.3rem;
+  color: var(--muted-foreground);
+  font-size: 0.8rem;
+  font-weight: 400;
+}
+
 dd { color: var(--foreground); font-weight: 600 }
 .conceded { color: var(--warning); font-size: 0.8rem }
 
@@ -39,7 +53,13 @@ dd { color: var(--foreground); font-weight: 600 }
 }
 
 .entry { display: flex; justify-content: space-between; gap: 1rem }
-.total { margin-top: 0.25rem; padding-top: 0.5rem; border-top: 1px dashed var(--input); font-weight: 700 }
+
+.total {
+  margin-top: 0.25rem;
+  padding-top: 0.5rem;
+  border-top: 1px dashed var(--input);
+  font-weight: 700;
+}
 
 .shares {
   padding-inline-start: 0.6rem;

@@ -10,9 +10,18 @@ table Example  | label: Str {
 }
 
 table answers_of(example: Example) -> Answers {
-  :student      => Answers { habits: [:tabs, :office, :calls, :some_photos, :commute, :full_day], budget: 1200 }
-  :photographer => Answers { habits: [:web, :photo_editing, :raw_photos, :outings, :half_day, :printing], budget: 2000 }
-  :filmmaker    => Answers { habits: [:tabs, :video_editing, :some_photos, :commute, :full_day], budget: 1600 }
+  :student      => Answers {
+    habits: [:tabs, :office, :calls, :some_photos, :commute, :full_day],
+    budget: 1200,
+  }
+  :photographer => Answers {
+    habits: [:web, :photo_editing, :raw_photos, :outings, :half_day, :printing],
+    budget: 2000,
+  }
+  :filmmaker    => Answers {
+    habits: [:tabs, :video_editing, :some_photos, :commute, :full_day],
+    budget: 1600,
+  }
 }
 
 fn try_example(example: Example) {

@@ -27,7 +27,13 @@ hgroup p { margin-top: 0.5rem; font-size: 1.05rem }
 }
 
 .tile:hover { border-color: var(--ring) }
-.tile:has(:checked) { border-color: var(--ring); background: var(--selected); box-shadow: 0 0 0 1px var(--ring) }
+
+.tile:has(:checked) {
+  border-color: var(--ring);
+  background: var(--selected);
+  box-shadow: 0 0 0 1px var(--ring);
+}
+
 .tile input { position: absolute; top: 0.9rem; right: 0.9rem }
 .tile strong { font-size: 1.05rem; font-weight: 600; line-height: 1.3 }
 
