@@ -2,7 +2,7 @@
 import json { Json }
 import ./builds { Build, all_builds, anything_fits, tailor }
 import ./completeness { tailoring_is_best }
-import ./features { Feature, Needs }
+import ./features { Feature, Needs, is_no_stricter }
 import ./laptops { Laptop }
 
 const max_offers = 4
@@ -10,15 +10,17 @@ const max_offers = 4
 pub data Concession { wished: Int, accepted: Int }
 pub Concession is Json
 
+fn Concession.loosens(self, feature: Feature) -> Bool { not feature.is_met(@accepted, @wished) }
+
 pub type Compromise = Map<Feature, Concession>
 
-// A concession is about one particular limit, so it doesn't apply once that limit has changed.
+// A concession is about one particular limit, so it doesn't apply once that limit has changed. Nor
+// does one that would tighten the limit, as a saved one might.
 pub fn relaxed_limit(feature: Feature, limit: Int, compromise: Compromise) -> Int {
-  if compromise.get(feature) is some(given) and given.wished == limit {
-    given.accepted
-  } else {
-    limit
-  }
+  claim feature.is_met(limit, result)
+
+  given = compromise.get(feature) else return limit
+  if given.wished == limit and given.loosens(feature) { given.accepted } else { limit }
 }
 
 pub fn relax(needs: Needs, compromise: Compromise) -> Needs {
@@ -26,6 +28,8 @@ pub fn relax(needs: Needs, compromise: Compromise) -> Needs {
     result.get(feature)
       == needs.get(feature).map(limit => relaxed_limit(feature, limit, compromise))
   }
+
+  claim is_no_stricter(result, needs)
 
   var relaxed = Needs()
   for feature, limit in needs { relaxed[feature] = relaxed_limit(feature, limit, compromise) }

@@ -28,6 +28,13 @@ pub fn Feature.is_met(self, amount: Int, limit: Int) -> Bool {
   if @is_less_better { amount <= limit } else { amount >= limit }
 }
 
+// Whatever just meets `strict` meets `loose` too.
+pub spec fn is_no_stricter(loose: Needs, strict: Needs) -> Bool {
+  every feature, limit in loose {
+    strict.get(feature) is some(amount) and feature.is_met(amount, limit)
+  }
+}
+
 pub fn without(take needs: Needs, feature: Feature) -> Needs {
   _ = needs.swap_remove(feature)
   needs

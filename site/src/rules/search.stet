@@ -27,6 +27,7 @@ pub fn Search.recommendations(self, laptops: [Laptop]) -> List<Recommendation> {
   }
 
   claim every shown in result { @is_priced_fairly(shown) }
+  claim every shown in result { @is_not_oversold(shown.build) }
 
   recommend(laptops, @needs()).map(pick => Recommendation {
     build: pick.build,
@@ -55,6 +56,20 @@ spec fn Search.is_priced_fairly(self, shown: Recommendation) -> Bool {
     and every line in shown.lines {
       is_needed(line.upgrade, laptop, @needs()) and is_traced(line, @answers)
     }
+}
+
+// Whatever the compromise says, the answers alone justify each upgrade: neither the base model nor
+// a smaller upgrade would meet the wish.
+spec fn Search.is_not_oversold(self, build: Build) -> Bool {
+  every upgrade in build.upgrades {
+    @wishes().get(upgrade.feature) is some(wished)
+      and build.laptop.base.amount(upgrade.feature) < wished
+      and every other in build.laptop.upgrades {
+        if other.feature == upgrade.feature and other.amount < upgrade.amount {
+          other.amount < wished
+        }
+      }
+  }
 }
 
 pub fn Search.compromises(self, laptops: [Laptop], firm: [Feature]) -> List<Compromise> {

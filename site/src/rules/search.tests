@@ -1,4 +1,5 @@
 import ./catalog { catalog }
+import ./compromises { Concession }
 import ./habits { Habit }
 
 // A large, light laptop costs $1,349, and this buyer has agreed to pay that.
@@ -32,4 +33,19 @@ test "agreeing to stretch one budget isn't agreeing to stretch a smaller one" {
 test "no answers lead to a dead end" (answers: Answers) {
   search = Search { answers }
   expect search.recommendations(catalog).is_empty() != search.compromises(catalog, []).is_empty()
+}
+
+fn raised_memory(habits: List<Habit>) -> Search {
+  agreed = Map.of([Feature.memory], it => (it, Concession { wished: 8, accepted: 64 }))
+  Search { answers: Answers { habits }, agreed }
+}
+
+test "a concession that asks for more than its wish sells no upgrade" {
+  shown = raised_memory([:tabs]).recommendations(catalog)
+  expect shown.map(it => it.price) == [329, 849, 1149]
+}
+
+test "a concession that asks for more than its wish rules out no laptop" {
+  shown = raised_memory([:tabs, :flights]).recommendations(catalog)
+  expect shown.map(it => it.price) == [329, 849, 1149]
 }
