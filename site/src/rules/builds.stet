@@ -1,4 +1,5 @@
 // A laptop with some of its upgrades chosen, and how to choose them for a set of needs.
+import ./completeness { tailoring_is_best }
 import ./features { Feature, Needs }
 import ./laptops { Laptop, Upgrade }
 
@@ -82,8 +83,20 @@ pub spec fn is_match(build: Build, laptops: [Laptop], needs: Needs) -> Bool {
     and every upgrade in build.upgrades { is_needed(upgrade, build.laptop, needs) }
 }
 
+// There's some way to order one of the laptops that meets the needs.
+pub spec fn can_be_met(laptops: [Laptop], needs: Needs) -> Bool {
+  any build: Build { laptops.has(build.laptop) and build.meets(needs) }
+}
+
 pub fn anything_fits(laptops: [Laptop], needs: Needs) -> Bool {
   claim result == not matches(laptops, needs).is_empty()
+  claim result == can_be_met(laptops, needs)
+
+  prove every rival: Build {
+    if rival.meets(needs) { tailor(rival.laptop, needs).meets(needs) }
+  } by {
+    tailoring_is_best(rival, needs)
+  }
 
   laptops.any(it => tailor(it, needs).meets(needs))
 }

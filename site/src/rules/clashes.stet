@@ -1,6 +1,6 @@
 // Explains why nothing fits, by finding small sets of needs that can't be met together.
 import ./builds { anything_fits }
-import ./features { Feature, Needs, without }
+import ./features { Needs, including, without }
 import ./laptops { Laptop }
 
 // No laptop meets all of these needs, but one would if any of them were left out.
@@ -48,9 +48,4 @@ fn subsets(needs: Needs) -> List<Needs> {
   for feature, limit in needs { all += all.map(it => including(it, feature, limit)) }
 
   all
-}
-
-fn including(take needs: Needs, feature: Feature, limit: Int) -> Needs {
-  needs[feature] = limit
-  needs
 }

@@ -1,8 +1,8 @@
 // When nothing fits, finds a few specific ways to give a little so that something does.
 import json { Json }
-import ./builds { Build, all_builds, anything_fits, tailor }
+import ./builds { Build, all_builds, anything_fits, can_be_met, tailor }
 import ./completeness { tailoring_is_best }
-import ./features { Feature, Needs, is_no_stricter }
+import ./features { Feature, Needs, including, is_no_stricter }
 import ./laptops { Laptop }
 
 const max_offers = 4
@@ -35,6 +35,42 @@ pub fn relax(needs: Needs, compromise: Compromise) -> Needs {
   for feature, limit in needs { relaxed[feature] = relaxed_limit(feature, limit, compromise) }
 
   relaxed
+}
+
+// Each concession loosens one of these very needs, and together they let a laptop in. None gives up
+// more than it has to, since no way of ordering a laptop that's let in does better than it says.
+pub spec fn is_fair(compromise: Compromise, laptops: [Laptop], needs: Needs) -> Bool {
+  relaxed = relax(needs, compromise)
+  can_be_met(laptops, relaxed) and every feature, given in compromise {
+    needs.get(feature) == given.wished
+      and not feature.is_met(given.accepted, given.wished)
+      and every build: Build {
+        if laptops.has(build.laptop) and build.meets(relaxed) {
+          build.amount(feature) == given.accepted
+        }
+      }
+  }
+}
+
+pub fn suits(compromise: Compromise, laptops: [Laptop], needs: Needs) -> Bool {
+  claim result == is_fair(compromise, laptops, needs)
+
+  relaxed = relax(needs, compromise)
+  anything_fits(laptops, relaxed) and compromise.all((feature, given) => {
+    needs.get(feature) == given.wished
+      and given.loosens(feature)
+      and not can_do_better(laptops, relaxed, feature, given.accepted)
+  })
+}
+
+fn can_do_better(laptops: [Laptop], needs: Needs, feature: Feature, limit: Int) -> Bool {
+  proved require needs.get(feature) == limit
+  claim result == any build: Build {
+    laptops.has(build.laptop) and build.meets(needs) and build.amount(feature) != limit
+  }
+
+  stricter = if feature.is_less_better { limit - 1 } else { limit + 1 }
+  anything_fits(laptops, including(copy needs, feature, stricter))
 }
 
 // Returns a few compromises that leave the `firm` features alone. It prefers those that touch the

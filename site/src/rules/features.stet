@@ -35,7 +35,20 @@ pub spec fn is_no_stricter(loose: Needs, strict: Needs) -> Bool {
   }
 }
 
+pub fn including(take needs: Needs, feature: Feature, limit: Int) -> Needs {
+  claim every other: Feature {
+    result.get(other) == if other == feature { some(limit) } else { (old needs).get(other) }
+  }
+
+  needs[feature] = limit
+  needs
+}
+
 pub fn without(take needs: Needs, feature: Feature) -> Needs {
+  claim every other: Feature {
+    result.get(other) == if other == feature { none } else { (old needs).get(other) }
+  }
+
   _ = needs.swap_remove(feature)
   needs
 }

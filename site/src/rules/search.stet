@@ -2,7 +2,7 @@
 import json { Json }
 import ./answers { Answers }
 import ./builds { Build, anything_fits, is_needed }
-import ./compromises { Compromise, offers, relax }
+import ./compromises { Compromise, is_fair, offers, relax, suits }
 import ./features { Feature, Needs }
 import ./laptops { Laptop }
 import ./picks { Merit, recommend }
@@ -80,14 +80,21 @@ pub fn Search.compromises(self, laptops: [Laptop], firm: [Feature]) -> List<Comp
   if anything_fits(laptops, @wishes()) { [] } else { offers(laptops, @wishes(), firm) }
 }
 
-// Drops a compromise that no longer suits the answers: a wish that it relaxed has changed, or it's
-// no longer needed, or it's no longer enough. Returns true if it dropped one.
+// Drops a compromise that no longer suits the answers: a wish that it relaxed has changed, or it
+// gives up more than it now has to, or it's no longer enough. Returns true if it dropped one.
 pub fn Search.review_compromise(edit self, laptops: [Laptop]) -> Bool {
-  if @agreed.is_empty() { return false }
-  wishes = @wishes()
-  still_suits = @agreed.all((feature, given) => wishes.get(feature) == given.wished)
-    and not anything_fits(laptops, wishes)
-    and anything_fits(laptops, @needs())
-  if not still_suits { @agreed = Map() }
-  not still_suits
+  claim result == not (old self).is_settled(laptops)
+  claim if result {
+    @agreed.is_empty() and @answers == old @answers
+  } else {
+    identical(self, old self)
+  }
+
+  if @agreed.is_empty() or suits(@agreed, laptops, @wishes()) { return false }
+  @agreed = Map()
+  true
+}
+
+spec fn Search.is_settled(self, laptops: [Laptop]) -> Bool {
+  @agreed.is_empty() or is_fair(@agreed, laptops, @wishes())
 }

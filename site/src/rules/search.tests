@@ -23,6 +23,19 @@ test "a compromise is dropped once it isn't needed, or isn't enough" {
   expect search.agreed.is_empty()
 }
 
+test "a compromise is dropped as soon as a smaller one would do" {
+  habits: List<Habit> = [:tabs, :video_editing, :some_photos, :commute, :full_day]
+  var search = Search { answers: Answers { habits, budget: 1600 } }
+  search.agreed = search.compromises(catalog, [])[3]
+  expect search.agreed.get(:memory) == Concession { wished: 20, accepted: 16 }
+
+  // The Dart 14 costs $1,749 with 32 GB.
+  search.answers.budget = 1748
+  expect not search.review_compromise(catalog)
+  search.answers.budget = 1749
+  expect search.review_compromise(catalog)
+}
+
 test "agreeing to stretch one budget isn't agreeing to stretch a smaller one" {
   var search = stretched_budget()
   search.answers.budget = 500

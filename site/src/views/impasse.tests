@@ -69,6 +69,20 @@ test "a compromise outlasts a reload, but not a change to the wish that it relax
   expect tab.texts(css("h1")) == ["No laptop does all of that"]
 }
 
+test "a filmmaker who raises the budget isn't left to get by with too little memory" {
+  tab = open_tab("/")
+  tab.click("A filmmaker who wants it all")
+  tab.click(css(".offer:nth-child(4) button"))
+  expect tab.texts(css("article h2")) == ["Cinder Dart 14"]
+  expect tab.is_visible("Get by with 16 GB of memory")
+  tab.click(role(:link, "Budget"))
+  tab.type("Most you'd spend", "2000")
+  expect tab.is_visible(set_aside)
+  tab.click("Find my laptop")
+  expect not tab.is_visible("Get by with 16 GB of memory")
+  expect tab.texts(css(".offer:first-child h3")) == ["Carry 3.7 lb"]
+}
+
 test "two tabs work on one search" {
   first = open_with("results", big_light_and_cheap)
   second = open_tab("/?step=travel")
