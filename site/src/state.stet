@@ -13,11 +13,15 @@ import ./rules/wishes { wish_for }
 // Any later change stops `start_with`, so that its Undo can't erase that change.
 live saved = storage.slot("search", Search {}, on.outside_change: start_with.stop())
 
-pub live answers = @saved.value.answers
-pub live agreed = @saved.value.agreed
-pub live wishes = @saved.value.wishes()
-pub live needs = @saved.value.needs()
-pub live recommendations = @saved.value.recommendations(catalog)
+// What's saved may come from another tab, or from a visit when the catalog was different. So the
+// page only ever shows it after a review.
+live current = @saved.value.reviewed(catalog)
+
+pub live answers = @current.answers
+pub live agreed = @current.agreed
+pub live wishes = @current.wishes()
+pub live needs = @current.needs()
+pub live recommendations = @current.recommendations(catalog)
 pub live matches = builds.matches(catalog, @needs)
 
 pub live matches_at_any_price =
@@ -25,7 +29,7 @@ pub live matches_at_any_price =
 
 pub fn reasons_for(feature: Feature) -> List<Habit> { wish_for(@answers, feature)?.reasons else [] }
 
-pub fn compromises(firm: [Feature]) -> List<Compromise> { @saved.value.compromises(catalog, firm) }
+pub fn compromises(firm: [Feature]) -> List<Compromise> { @current.compromises(catalog, firm) }
 
 pub fn recommendations_with(compromise: Compromise) -> List<Recommendation> {
   Search { answers: @answers, agreed: compromise }.recommendations(catalog)
@@ -55,6 +59,15 @@ fn revise(change: pure fn(edit Answers)) {
 
   if was_dropped {
     toasts.show("Your answers changed, so we've set your compromise aside.")
+  }
+}
+
+// If the review hid a saved compromise, this drops it for good and tells the buyer.
+task forget_unsuitable_compromise {
+  run while @saved.value.agreed != @agreed
+
+  if @saved.change(it => it.review_compromise(catalog)) {
+    toasts.show("Your compromise no longer suits your answers, so we've set it aside.")
   }
 }
 

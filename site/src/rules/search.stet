@@ -95,6 +95,15 @@ pub fn Search.review_compromise(edit self, laptops: [Laptop]) -> Bool {
   true
 }
 
+pub fn Search.reviewed(self, laptops: [Laptop]) -> Search {
+  claim result.answers == @answers
+  claim if @is_settled(laptops) { identical(result, self) } else { result.agreed.is_empty() }
+
+  var search = self
+  _ = search.review_compromise(laptops)
+  search
+}
+
 spec fn Search.is_settled(self, laptops: [Laptop]) -> Bool {
   @agreed.is_empty() or is_fair(@agreed, laptops, @wishes())
 }

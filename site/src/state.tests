@@ -1,0 +1,64 @@
+import test_tabs { BrowserTab, css, open_blank_tab, open_tab }
+
+with test_tabs
+
+const set_aside = "Your compromise no longer suits your answers, so we've set it aside."
+const big_light_and_cheap = `{"habits":["commute","large_text"],"run_alone":[],"budget":1000}`
+
+type Source = last_visit | other_tab
+
+fn saved_text(said: Str, concessions: Str) -> Text {
+  "\{\"answers\":{said},\"agreed\":[{concessions}]}"
+}
+
+fn open_saved(source: Source, said: Str, concessions: Str) -> BrowserTab {
+  tab = open_blank_tab()
+  if source == :other_tab { tab.visit("/?step=results") }
+  tab.store(:local, "search", saved_text(said, concessions))
+  if source == :last_visit { tab.visit("/?step=results") }
+  tab
+}
+
+fn spending(accepted: Int) -> Text { "[\"price\",\{\"wished\":1000,\"accepted\":{accepted}}]" }
+
+test "a saved compromise that asks for more is set aside, and the answers are kept" {
+  said = each(
+    `{"habits":["tabs"],"run_alone":[],"budget":null}`,
+    `{"habits":["tabs","flights"],"run_alone":[],"budget":null}`,
+  )
+  tab = open_saved(each(Source.all), said, `["memory",{"wished":8,"accepted":64}]`)
+  expect tab.texts(css(".price")) == ["$329", "$849", "$1,149"]
+  expect tab.is_visible(set_aside) and tab.count(css(".agreement")) == 0
+  expect tab.stored(:local, "search") == saved_text(said.replace(`,"budget":null`, ""), "")
+  tab.reload()
+  expect not tab.is_visible(set_aside)
+}
+
+test "a saved compromise is kept if it's just enough" {
+  tab = open_saved(each(Source.all), big_light_and_cheap, spending(1349))
+  expect tab.texts(css(".agreement h3")) == ["Spend $1,349"] and not tab.is_visible(set_aside)
+}
+
+test "a saved compromise that's too little or too much gives way to fresh offers" {
+  accepted = each(1348, 1350, 1000, Int.max_value(), Int.min_value())
+  tab = open_saved(each(Source.all), big_light_and_cheap, spending(accepted))
+  expect tab.is_visible(set_aside)
+  expect tab.count(css(".clash")) == 1 and tab.count(css(".offer")) == 4
+}
+
+test "an offer in a tab that missed a change of answers isn't applied to the new ones" {
+  tab = open_saved(:last_visit, big_light_and_cheap, "")
+  richer = saved_text(big_light_and_cheap.replace("1000", "1400"), "")
+  tab.store(:local, "search", richer, is_heard: false)
+  tab.click("I can live with this: Carry 5.4 lb")
+  expect tab.texts(css(".price")) == ["$1,349"] and tab.is_visible(set_aside)
+  expect tab.stored(:local, "search") == richer
+}
+
+test "an unsuitable compromise is set aside even if the browser won't save" {
+  tab = open_blank_tab()
+  tab.store(:local, "search", saved_text(big_light_and_cheap, spending(2000)))
+  tab.set_storage_full(true)
+  tab.visit("/?step=results")
+  expect tab.texts(css("h1")) == ["No laptop does all of that"] and tab.is_visible(set_aside)
+}
