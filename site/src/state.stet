@@ -11,7 +11,7 @@ import ./rules/search { Recommendation, Search }
 import ./rules/wishes { wish_for }
 
 // Any later change stops `start_with`, so that its Undo can't erase that change.
-live saved = storage.slot("search", Search {}, on.outside_change: start_with.stop())
+live saved = storage.slot("search", Search(Answers {}), on.outside_change: start_with.stop())
 
 // What's saved may come from another tab, or from a visit when the catalog was different. So the
 // page only ever shows it after a review.
@@ -32,12 +32,17 @@ pub fn reasons_for(feature: Feature) -> List<Habit> { wish_for(@answers, feature
 pub fn compromises(firm: [Feature]) -> List<Compromise> { @current.compromises(catalog, firm) }
 
 pub fn recommendations_with(compromise: Compromise) -> List<Recommendation> {
-  Search { answers: @answers, agreed: compromise }.recommendations(catalog)
+  @current.preview(compromise, catalog)
 }
 
 pub fn agree_to(compromise: Compromise) {
   start_with.stop()
-  @saved.change(it => it.agreed = copy compromise)
+  @saved.change(it => it.agree_to(compromise))
+}
+
+pub fn withdraw_compromise() {
+  start_with.stop()
+  @saved.change(it => it.withdraw_compromise())
 }
 
 pub fn set_habit(habit: Habit, is_chosen: Bool) {
@@ -76,7 +81,7 @@ pub action start_with(fresh: Answers, notice: Text) {
   restart if running
 
   previous = copy @saved.value
-  @saved.set(Search { answers: fresh })
+  @saved.set(Search(fresh))
   if previous.answers == Answers {} { return }
   if await toasts.show_with_button(notice, "Undo") { @saved.set(previous) }
 }

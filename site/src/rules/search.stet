@@ -9,11 +9,32 @@ import ./picks { Merit, recommend }
 import ./receipts { Line, is_traced, itemize }
 import ./wishes { needs_from }
 
-pub data Search { answers: Answers = Answers {}, agreed: Compromise = Map() }
+pub type Search { pub answers: Answers = Answers {}, pub readonly agreed: Compromise = Map() }
+  // Only `agree_to` puts a compromise in place. Anything else keeps it whole, or clears it.
+  claim every method except [agree_to] { identical(@agreed, old @agreed) or @agreed.is_empty() }
+
 pub Search is Json
 
 // This has all that the page shows about a laptop that it recommends.
 pub data Recommendation { build: Build, merits: List<Merit>, lines: List<Line>, price: Int }
+
+pub fn Search.new(answers: Answers) -> Search {
+  claim result.answers == answers and result.agreed.is_empty()
+
+  Search { answers }
+}
+
+pub fn Search.agree_to(edit self, chosen: Compromise) {
+  claim identical(@agreed, chosen) and @answers == old @answers
+
+  @agreed = chosen
+}
+
+pub fn Search.withdraw_compromise(edit self) {
+  claim @agreed.is_empty() and @answers == old @answers
+
+  @agreed = Map()
+}
 
 pub fn Search.wishes(self) -> Needs { needs_from(@answers) }
 
@@ -72,10 +93,13 @@ spec fn Search.is_not_oversold(self, build: Build) -> Bool {
   }
 }
 
+// Returns what would be recommended if the buyer agreed to this offer.
+pub fn Search.preview(self, offer: Compromise, laptops: [Laptop]) -> List<Recommendation> {
+  Search { ..self, agreed: offer }.recommendations(laptops)
+}
+
 pub fn Search.compromises(self, laptops: [Laptop], firm: [Feature]) -> List<Compromise> {
-  claim every offer in result {
-    not Search { ..self, agreed: offer }.recommendations(laptops).is_empty()
-  }
+  claim every offer in result { not @preview(offer, laptops).is_empty() }
 
   if anything_fits(laptops, @wishes()) { [] } else { offers(laptops, @wishes(), firm) }
 }
@@ -91,7 +115,7 @@ pub fn Search.review_compromise(edit self, laptops: [Laptop]) -> Bool {
   }
 
   if @agreed.is_empty() or suits(@agreed, laptops, @wishes()) { return false }
-  @agreed = Map()
+  @withdraw_compromise()
   true
 }
 

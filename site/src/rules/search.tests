@@ -5,7 +5,7 @@ import ./habits { Habit }
 // A large, light laptop costs $1,349, and this buyer has agreed to pay that.
 fn stretched_budget() -> Search {
   var search = Search { answers: Answers { habits: [:commute, :large_text], budget: 1000 } }
-  search.agreed = search.compromises(catalog, [:screen, :weight])[0]
+  search.agree_to(search.compromises(catalog, [:screen, :weight])[0])
   search
 }
 
@@ -26,7 +26,7 @@ test "a compromise is dropped once it isn't needed, or isn't enough" {
 test "a compromise is dropped as soon as a smaller one would do" {
   habits: List<Habit> = [:tabs, :video_editing, :some_photos, :commute, :full_day]
   var search = Search { answers: Answers { habits, budget: 1600 } }
-  search.agreed = search.compromises(catalog, [])[3]
+  search.agree_to(search.compromises(catalog, [])[3])
   expect search.agreed.get(:memory) == Concession { wished: 20, accepted: 16 }
 
   // The Dart 14 costs $1,749 with 32 GB.

@@ -74,7 +74,7 @@ pub view Agreement() {
   <section class="agreement" aria-label="Your compromise">
     <p class="eyebrow">"You agreed to"</p>
     <Terms compromise={state.agreed}/>
-    <button on.click={state.agree_to(Map())}>
+    <button on.click={state.withdraw_compromise()}>
       <Icon name={icons.undo_2}/>"Choose differently"
     </button>
   </section>

@@ -7,7 +7,7 @@ import ../rules/search { Search }
 // Opens a step as a buyer who has already given these answers.
 pub fn open_with(step: Str, answers: Answers) -> BrowserTab {
   tab = open_tab("/?step={step}")
-  tab.store(:local, "search", json.encode(Search { answers }))
+  tab.store(:local, "search", json.encode(Search(answers)))
   tab.reload()
   tab
 }
