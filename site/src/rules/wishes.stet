@@ -44,11 +44,19 @@ pub fn wish_for(answers: Answers, feature: Feature) -> Wish? {
     wish.limit >= room_for(answers.open_together(), feature)
   }
 
+  // No need is padded: its reasons account for all of it.
+  claim if feature != :price and result is some(wish) {
+    is_set_by_each(wish, answers.habits, feature)
+      or (feature == :storage and is_the_sum(wish, answers.chosen(), feature))
+      or (feature == :memory and is_the_sum(wish, answers.open_together(), feature))
+  }
+
   claim if feature == :price { result?.limit == answers.budget.map(it => Int(it)) }
 
   if feature == :price { return Wish { limit: try answers.budget, reasons: [] } }
   asking = answers.chosen().filter(it => it.demand(feature) > 0)
   alone = try most_demanding(asking, feature)
+  prove alone.limit > system_share(feature)  // So an empty sum never wins below.
   sharing = match feature {
     :storage => answers.chosen()
     :memory => answers.open_together()
@@ -67,12 +75,33 @@ spec fn room_for(habits: [Habit], feature: Feature) -> Int {
   system_share(feature) + habits.sum(it => Int(it.demand(feature)))
 }
 
+// The reasons are the habits that would each need exactly this much by themselves.
+spec fn is_set_by_each(wish: Wish, habits: [Habit], feature: Feature) -> Bool {
+  every habit: Habit {
+    wish.reasons.has(habit)
+      == (habits.has(habit)
+        and habit.demand(feature) > 0
+        and wish.limit == Int(habit.demand(feature)) + system_share(feature))
+  }
+}
+
+// The limit is just what the habits take together, and each that takes any of it is a reason.
+spec fn is_the_sum(wish: Wish, habits: [Habit], feature: Feature) -> Bool {
+  wish.limit == room_for(habits, feature) and every habit: Habit {
+    wish.reasons.has(habit) == (habits.has(habit) and habit.demand(feature) > 0)
+  }
+}
+
 fn most_demanding(habits: [Habit], feature: Feature) -> Wish? {
   claim (result is none) == habits.is_empty()
   claim if result is some(wish) {
     not wish.reasons.is_empty()
       and wish.reasons.all(it => habits.has(it))
       and habits.all(it => is_enough(wish.limit, it, feature))
+  }
+
+  claim if result is some(wish) and habits.all(it => it.demand(feature) > 0) {
+    is_set_by_each(wish, habits, feature)
   }
 
   amounts = habits.map(it => it.demand(feature))
@@ -86,6 +115,7 @@ fn most_demanding(habits: [Habit], feature: Feature) -> Wish? {
 pub fn added_up(habits: [Habit], feature: Feature) -> Wish {
   claim every habit in result.reasons { habits.has(habit) and habit.demand(feature) > 0 }
   claim if result.reasons.is_empty() { result.limit == system_share(feature) }
+  claim is_the_sum(result, habits, feature)
 
   Wish {
     limit: habits.sum(it => Int(it.demand(feature))) + system_share(feature),

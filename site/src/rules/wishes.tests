@@ -39,3 +39,16 @@ test "each demand is for a different feature, and none is for nothing" {
   expect Set.of(asked.map(it => it.0)).size == asked.size
   expect asked.all(it => it.1 > 0 and it.0 != :price)
 }
+
+// The claims take `Habit.demand` on trust, so this reads the table itself.
+test "a habit by itself needs what its row says, and the system's share" {
+  habit = each(Habit.all)
+  var expected = Map.of(habits.demands(habit), it => (it.0, Int(it.1)))
+  if edit expected.get(:memory) is some(memory) { memory += 4 }
+  if edit expected.get(:storage) is some(storage) { storage += 60 }
+  expect needs_from(Answers { habits: [habit] }) == expected
+}
+
+test "a habit that was saved twice is only counted once" {
+  expect needs_from(Answers { habits: [:data, :data] }) == needs_from(Answers { habits: [:data] })
+}
