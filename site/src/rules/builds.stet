@@ -27,6 +27,11 @@ pub fn Build.amount(self, feature: Feature) -> Int {
     result == @laptop.base.amount(feature)
   }
 
+  claim if feature == :price { result == @price() }
+  claim if feature == :weight {
+    result == @laptop.base.weight + @upgrades.sum(it => Int(it.weight))
+  }
+
   match feature {
     :price => @price()
     :weight => @weight()
@@ -73,6 +78,17 @@ pub fn tailor(laptop: Laptop, needs: Needs) -> Build {
 // Returns a build of each laptop that can meet the needs.
 pub fn matches(laptops: [Laptop], needs: Needs) -> List<Build> {
   claim every build in result { is_match(build, laptops, needs) }
+  claim every rival: Build {
+    if laptops.has(rival.laptop) and rival.meets(needs) {
+      any build in result {
+        build.laptop == rival.laptop and build.price() <= rival.price()
+      }
+    }
+  } by {
+    tailoring_is_best(rival, needs)
+  }
+
+  claim if laptops.all_distinct(it => it.name) { result.all_distinct(it => it.laptop.name) }
 
   laptops.map(it => tailor(it, needs)).filter(it => it.meets(needs))
 }

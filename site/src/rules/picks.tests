@@ -1,5 +1,5 @@
 import ./catalog { catalog }
-import ./samples { needs_of }
+import ./samples { named, needs_of }
 
 fn summary(limits: [(Feature, Int)]) -> List<Text> {
   recommend(catalog, needs_of(limits)).map(pick => {
@@ -31,3 +31,9 @@ test "prices are compared with their upgrades, and a tie goes to the cheaper lap
 }
 
 expect summary([(:price, 328)]).is_empty()
+
+test "the cheapest is recommended even if a catalog lists a dearer laptop three times" {
+  wren = named("Aloft Wren 13")
+  picks = recommend([wren, wren, wren, named("Penny Sprout 15")], Map())
+  expect picks[0].build.price() == 399
+}

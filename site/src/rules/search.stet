@@ -5,7 +5,7 @@ import ./builds { Build, anything_fits, is_needed }
 import ./compromises { Compromise, is_fair, offers, relax, suits }
 import ./features { Feature, Needs }
 import ./laptops { Laptop }
-import ./picks { Merit, recommend }
+import ./picks { Merit, Pick, recommend }
 import ./receipts { Line, is_traced, itemize }
 import ./wishes { needs_from }
 
@@ -42,6 +42,8 @@ pub fn Search.needs(self) -> Needs { relax(@wishes(), @agreed) }
 
 pub fn Search.recommendations(self, laptops: [Laptop]) -> List<Recommendation> {
   claim result.size <= 3
+  claim result.map(it => Pick { build: it.build, merits: it.merits })
+    == recommend(laptops, @needs())
   claim result.is_empty() == not anything_fits(laptops, @needs())
   claim every shown in result {
     laptops.has(shown.build.laptop) and @is_honored_by(shown.build)
