@@ -5,7 +5,7 @@ import ./rules/answers { Answers }
 import ./rules/builds
 import ./rules/catalog { catalog }
 import ./rules/compromises { Compromise }
-import ./rules/features { Feature, without }
+import ./rules/features { Feature, Needs, without }
 import ./rules/habits { Habit }
 import ./rules/search { Recommendation, Search }
 import ./rules/wishes { wish_for }
@@ -28,6 +28,8 @@ pub live matches_at_any_price =
   builds.matches(catalog, without(@needs, :price)).sorted_by(it => it.price())
 
 pub fn reasons_for(feature: Feature) -> List<Habit> { wish_for(@answers, feature)?.reasons else [] }
+
+pub fn clashes() -> List<Needs> { @current.clashes(catalog) }
 
 pub fn compromises(firm: [Feature]) -> List<Compromise> { @current.compromises(catalog, firm) }
 

@@ -107,6 +107,7 @@ pub spec fn can_be_met(laptops: [Laptop], needs: Needs) -> Bool {
 pub fn anything_fits(laptops: [Laptop], needs: Needs) -> Bool {
   claim result == not matches(laptops, needs).is_empty()
   claim result == can_be_met(laptops, needs)
+  claim if needs.is_empty() { result == not laptops.is_empty() }
 
   prove every rival: Build {
     if rival.meets(needs) { tailor(rival.laptop, needs).meets(needs) }

@@ -1,5 +1,4 @@
 import ./catalog { catalog }
-import ./features { Feature }
 import ./samples { likely_needs, needs_of }
 
 fn summary(limits: [(Feature, Int)]) -> List<List<Feature>> {

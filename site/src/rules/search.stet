@@ -2,6 +2,7 @@
 import json { Json }
 import ./answers { Answers }
 import ./builds { Build, anything_fits, is_needed }
+import ./clashes { find_clashes }
 import ./compromises { Compromise, is_fair, offers, relax, suits }
 import ./features { Feature, Needs }
 import ./laptops { Laptop }
@@ -93,6 +94,18 @@ spec fn Search.is_not_oversold(self, build: Build) -> Bool {
         }
       }
   }
+}
+
+pub fn Search.clashes(self, laptops: [Laptop]) -> List<Needs> {
+  // A buyer who's recommended nothing is told why, whatever their compromise says.
+  claim if @recommendations(laptops).is_empty() { not result.is_empty() }
+  claim if not laptops.is_empty() {
+    every clash in result { not clash.is_empty() }
+  }
+
+  claim identical(result, find_clashes(laptops, @wishes()))
+
+  find_clashes(laptops, @wishes())
 }
 
 // Returns what would be recommended if the buyer agreed to this offer.

@@ -1,7 +1,6 @@
 // When nothing fits, shows which wishes clash and asks which of them can give.
 import icons { Icon }
-import ../rules/catalog { catalog }
-import ../rules/clashes { find_clashes, most_telling }
+import ../rules/clashes { most_telling }
 import ../rules/features { Feature, Needs }
 import ../state
 import ../wording { describe }
@@ -19,7 +18,7 @@ pub view Impasse() {
 }
 
 view Clashes() {
-  live clashes = find_clashes(catalog, state.wishes)
+  live clashes = state.clashes()
   live shown = most_telling(@clashes)
   live others = @clashes.size - @shown.size
 
