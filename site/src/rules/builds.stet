@@ -1,5 +1,5 @@
 // A laptop with some of its upgrades chosen, and how to choose them for a set of needs.
-import ./completeness { tailoring_is_best }
+import ./completeness { are_alike, order_of_upgrades_is_ignored, tailoring_is_best }
 import ./features { Feature, Needs }
 import ./laptops { Laptop, Upgrade }
 
@@ -27,6 +27,7 @@ pub fn Build.amount(self, feature: Feature) -> Int {
     result == @laptop.base.amount(feature)
   }
 
+  claim never panics
   claim if feature == :price { result == @price() }
   claim if feature == :weight {
     result == @laptop.base.weight + @upgrades.sum(it => Int(it.weight))
@@ -118,14 +119,67 @@ pub fn anything_fits(laptops: [Laptop], needs: Needs) -> Bool {
   laptops.any(it => tailor(it, needs).meets(needs))
 }
 
+pub fn on_sale(laptops: [Laptop]) -> List<Build> {
+  claim every build in result { laptops.has(build.laptop) }
+  claim every rival: Build {
+    if laptops.has(rival.laptop) {
+      any build in result { are_alike(build, rival) }
+    }
+  }
+
+  laptops.flat_map(all_builds)
+}
+
 // Returns every way in which the laptop can be ordered.
 pub fn all_builds(laptop: Laptop) -> List<Build> {
   claim every build in result { build.laptop == laptop }
 
+  claim every rival: Build {
+    if rival.laptop == laptop {
+      any build in result { are_alike(build, rival) }
+    }
+  } by {
+    if result.first_where(
+      it => rival.laptop == laptop and has_just_these_of(it, rival, laptop.upgrades)
+    ) is some(twin) {
+      order_of_upgrades_is_ignored(twin, rival)
+    }
+  }
+
   var builds: List<Build> = [Build { laptop, upgrades: [] }]
-  for upgrade in laptop.upgrades { builds += builds.filter_map(it => it.adding(upgrade)) }
+  for at, upgrade in laptop.upgrades {
+    invariant every rival: Build {
+      if rival.laptop == laptop {
+        any build in builds { has_just_these_of(build, rival, laptop.upgrades[..at]) }
+      }
+    }
+
+    larger = builds.filter_map(it => it.adding(upgrade))
+    prove every rival: Build {
+      every build in builds {
+        if has_just_these_of(build, rival, laptop.upgrades[..at]) {
+          if rival.upgrades.has(upgrade) and not build.upgrades.has(upgrade) {
+            build.adding(upgrade) is some(next)
+              and larger.has(next)
+              and has_just_these_of(next, rival, laptop.upgrades[..at + 1])
+          } else {
+            has_just_these_of(build, rival, laptop.upgrades[..at + 1])
+          }
+        }
+      }
+    }
+
+    builds += larger
+  }
 
   builds
+}
+
+// The build has those of the rival's upgrades that are among `offered`, and no others.
+pub spec fn has_just_these_of(build: Build, rival: Build, offered: [Upgrade]) -> Bool {
+  every upgrade: Upgrade {
+    build.upgrades.has(upgrade) == (rival.upgrades.has(upgrade) and offered.has(upgrade))
+  }
 }
 
 fn Build.adding(self, upgrade: Upgrade) -> Build? {

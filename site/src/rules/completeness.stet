@@ -1,7 +1,7 @@
 // The page tries one build of each laptop. These proofs show that no other build would do better,
 // so that "nothing fits" is true of every way in which the laptops can be ordered.
-import ./builds { Build, are_for_different_parts, tailor }
-import ./features { Needs }
+import ./builds { Build, are_for_different_parts, has_just_these_of, tailor }
+import ./features { Feature, Needs }
 import ./laptops { Upgrade }
 
 pub proof fn tailoring_is_best(rival: Build, needs: Needs) {
@@ -15,6 +15,18 @@ pub proof fn tailoring_is_best(rival: Build, needs: Needs) {
   prove every feature, limit in needs {
     feature.is_less_better or tailored.amount(feature) >= limit
   }
+}
+
+pub spec fn are_alike(ours: Build, theirs: Build) -> Bool {
+  every feature: Feature { ours.amount(feature) == theirs.amount(feature) }
+}
+
+pub proof fn order_of_upgrades_is_ignored(ours: Build, theirs: Build) {
+  require ours.laptop == theirs.laptop and has_just_these_of(ours, theirs, theirs.laptop.upgrades)
+  claim are_alike(ours, theirs)
+
+  smaller_parts_add_up_to_less(ours.upgrades, theirs.upgrades)
+  smaller_parts_add_up_to_less(theirs.upgrades, ours.upgrades)
 }
 
 proof fn smaller_parts_add_up_to_less(ours: [Upgrade], theirs: [Upgrade]) {

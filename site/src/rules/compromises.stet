@@ -1,6 +1,6 @@
 // When nothing fits, finds a few specific ways to give a little so that something does.
 import json { Json }
-import ./builds { Build, all_builds, anything_fits, can_be_met, tailor }
+import ./builds { Build, anything_fits, can_be_met, on_sale, tailor }
 import ./completeness { tailoring_is_best }
 import ./features { Feature, Needs, including, is_no_stricter }
 import ./laptops { Laptop }
@@ -82,6 +82,13 @@ pub fn offers(laptops: [Laptop], needs: Needs, firm: [Feature]) -> List<Compromi
     every feature in firm { not offer.has(feature) }
   }
 
+  // There's always a way out, unless no laptop can meet the firm needs.
+  claim result.is_empty() == not any build: Build {
+    laptops.has(build.laptop) and every feature, limit in needs {
+      if firm.has(feature) { feature.is_met(build.amount(feature), limit) }
+    }
+  }
+
   allowed = candidates(laptops, needs).filter(offer => firm.all(it => not offer.has(it)))
   var shown = with_alternatives_first(rank(allowed))
   shown.truncate(max_offers)
@@ -91,6 +98,7 @@ pub fn offers(laptops: [Laptop], needs: Needs, firm: [Feature]) -> List<Compromi
 // Leaves out a compromise if a gentler one gives way on the same needs, or on only some of them.
 fn rank(compromises: [Compromise]) -> List<Compromise> {
   claim are_among(result, compromises)
+  claim result.is_empty() == compromises.is_empty()
 
   var kept = List<Compromise>()
   for candidate in compromises.sorted_by(pain) {
@@ -111,6 +119,7 @@ spec fn are_among(chosen: [Compromise], all: [Compromise]) -> Bool {
 // very best is followed by those that spare each need that it gives up, starting with the sorest.
 fn with_alternatives_first(ranked: [Compromise]) -> List<Compromise> {
   claim are_among(result, ranked)
+  claim result.is_empty() == ranked.is_empty()
 
   best = ranked.first() else return []
   var leading: List<Compromise> = [best]
@@ -125,12 +134,35 @@ fn with_alternatives_first(ranked: [Compromise]) -> List<Compromise> {
 // Each build on sale suggests a compromise, which is to accept it as it is.
 fn candidates(laptops: [Laptop], needs: Needs) -> List<Compromise> {
   claim every candidate in result { anything_fits(laptops, relax(needs, candidate)) }
+  claim every candidate in result {
+    any build: Build {
+      laptops.has(build.laptop) and accepts_as_is(candidate, build, needs)
+    }
+  }
 
-  laptops.flat_map(all_builds).map(build => settle_for(build, needs))
+  claim every build: Build {
+    if laptops.has(build.laptop) {
+      any candidate in result { accepts_as_is(candidate, build, needs) }
+    }
+  }
+
+  on_sale(laptops).map(build => settle_for(build, needs))
+}
+
+// The compromise gives way on just the needs that the build misses, and just as far.
+spec fn accepts_as_is(compromise: Compromise, build: Build, needs: Needs) -> Bool {
+  every feature: Feature {
+    if needs.get(feature) is some(wished) and not feature.is_met(build.amount(feature), wished) {
+      compromise.get(feature) == Concession { wished, accepted: build.amount(feature) }
+    } else {
+      not compromise.has(feature)
+    }
+  }
 }
 
 fn settle_for(build: Build, needs: Needs) -> Compromise {
   claim tailor(build.laptop, relax(needs, result)).meets(relax(needs, result))
+  claim accepts_as_is(result, build, needs)
 
   compromise = shortfalls(build, needs)
   relaxed = relax(needs, compromise)
@@ -141,14 +173,17 @@ fn settle_for(build: Build, needs: Needs) -> Compromise {
 // Returns what the buyer would have to accept in order to take this build.
 pub fn shortfalls(build: Build, needs: Needs) -> Compromise {
   claim build.meets(relax(needs, result))
+  claim accepts_as_is(result, build, needs)
 
   var missed = Compromise()
   for feature, wished in needs {
-    invariant every done, limit in needs {
-      if _rest.has(done) {
-        not missed.has(done)
+    invariant every done: Feature {
+      if not _rest.has(done)
+          and needs.get(done) is some(limit)
+          and not done.is_met(build.amount(done), limit) {
+        missed.get(done) == Concession { wished: limit, accepted: build.amount(done) }
       } else {
-        done.is_met(build.amount(done), relaxed_limit(done, limit, missed))
+        not missed.has(done)
       }
     }
 

@@ -116,6 +116,11 @@ pub fn Search.preview(self, offer: Compromise, laptops: [Laptop]) -> List<Recomm
 pub fn Search.compromises(self, laptops: [Laptop], firm: [Feature]) -> List<Compromise> {
   claim every offer in result { not @preview(offer, laptops).is_empty() }
 
+  // There's no dead end: a buyer who's recommended nothing, and is firm on nothing, gets an offer.
+  claim if @recommendations(laptops).is_empty() and firm.is_empty() and not laptops.is_empty() {
+    not result.is_empty()
+  }
+
   if anything_fits(laptops, @wishes()) { [] } else { offers(laptops, @wishes(), firm) }
 }
 
