@@ -1,9 +1,11 @@
 // When nothing fits, finds a few specific ways to give a little so that something does.
 import json { Json }
-import ./builds { Build, anything_fits, can_be_met, on_sale, tailor }
+import ./builds { Build, anything_fits, on_sale, tailor }
 import ./completeness { tailoring_is_best }
 import ./features { Feature, Needs, including, is_no_stricter }
 import ./laptops { Laptop }
+
+part proofs/compromises
 
 const max_offers = 4
 
@@ -40,15 +42,26 @@ pub fn relax(needs: Needs, compromise: Compromise) -> Needs {
 // Each concession loosens one of these very needs, and together they let a laptop in. None gives up
 // more than it has to, since no way of ordering a laptop that's let in does better than it says.
 pub spec fn is_fair(compromise: Compromise, laptops: [Laptop], needs: Needs) -> Bool {
-  relaxed = relax(needs, compromise)
-  can_be_met(laptops, relaxed) and every feature, given in compromise {
-    needs.get(feature) == given.wished
-      and not feature.is_met(given.accepted, given.wished)
-      and every build: Build {
-        if laptops.has(build.laptop) and build.meets(relaxed) {
-          build.amount(feature) == given.accepted
-        }
+  only_loosens(compromise, needs)
+    and (any build: Build {
+      laptops.has(build.laptop) and lets_in(compromise, build, needs)
+    })
+    and every build: Build {
+      if laptops.has(build.laptop) and lets_in(compromise, build, needs) {
+        every feature, given in compromise { build.amount(feature) == given.accepted }
       }
+    }
+}
+
+spec fn only_loosens(compromise: Compromise, needs: Needs) -> Bool {
+  every feature, given in compromise {
+    needs.get(feature) == given.wished and not feature.is_met(given.accepted, given.wished)
+  }
+}
+
+spec fn lets_in(compromise: Compromise, build: Build, needs: Needs) -> Bool {
+  every feature, wished in needs {
+    feature.is_met(build.amount(feature), compromise.get(feature)?.accepted else wished)
   }
 }
 
@@ -56,6 +69,10 @@ pub fn suits(compromise: Compromise, laptops: [Laptop], needs: Needs) -> Bool {
   claim result == is_fair(compromise, laptops, needs)
 
   relaxed = relax(needs, compromise)
+  prove if only_loosens(compromise, needs) {
+    every build: Build { build.meets(relaxed) == lets_in(compromise, build, needs) }
+  }
+
   anything_fits(laptops, relaxed) and compromise.all((feature, given) => {
     needs.get(feature) == given.wished
       and given.loosens(feature)
@@ -78,35 +95,80 @@ fn can_do_better(laptops: [Laptop], needs: Needs, feature: Feature, limit: Int) 
 pub fn offers(laptops: [Laptop], needs: Needs, firm: [Feature]) -> List<Compromise> {
   claim result.size <= 4
   claim every offer in result { anything_fits(laptops, relax(needs, offer)) }
-  claim every offer in result {
-    every feature in firm { not offer.has(feature) }
-  }
+  claim every offer in result { spares(offer, firm) }
+  claim every offer in result { is_fair(offer, laptops, needs) }
 
   // There's always a way out, unless no laptop can meet the firm needs.
-  claim result.is_empty() == not any build: Build {
-    laptops.has(build.laptop) and every feature, limit in needs {
-      if firm.has(feature) { feature.is_met(build.amount(feature), limit) }
-    }
-  }
+  claim result.is_empty()
+    == not any build: Build { laptops.has(build.laptop) and meets_firm(build, needs, firm) }
 
-  allowed = candidates(laptops, needs).filter(offer => firm.all(it => not offer.has(it)))
-  var shown = with_alternatives_first(rank(allowed))
+  var shown = with_alternatives_first(fair_compromises(laptops, needs, firm))
   shown.truncate(max_offers)
   shown
+}
+
+pub spec fn meets_firm(build: Build, needs: Needs, firm: [Feature]) -> Bool {
+  every feature, limit in needs {
+    if firm.has(feature) { feature.is_met(build.amount(feature), limit) }
+  }
+}
+
+pub spec fn spares(compromise: Compromise, firm: [Feature]) -> Bool {
+  every feature in firm { not compromise.has(feature) }
+}
+
+fn fair_compromises(laptops: [Laptop], needs: Needs, firm: [Feature]) -> List<Compromise> {
+  claim every offer in result {
+    anything_fits(laptops, relax(needs, offer)) and spares(offer, firm)
+  }
+
+  claim every offer in result { is_fair(offer, laptops, needs) }
+  claim result.is_empty()
+    == not any build: Build { laptops.has(build.laptop) and meets_firm(build, needs, firm) }
+
+  allowed = candidates(laptops, needs, firm)
+  ranked = rank(allowed)
+  prove every offer in ranked { is_fair(offer, laptops, needs) } by {
+    gentlest_is_fair(offer, allowed, laptops, needs, firm)
+  }
+
+  ranked
 }
 
 // Leaves out a compromise if a gentler one gives way on the same needs, or on only some of them.
 fn rank(compromises: [Compromise]) -> List<Compromise> {
   claim are_among(result, compromises)
   claim result.is_empty() == compromises.is_empty()
+  claim every chosen in result { is_gentlest(chosen, compromises) }
 
   var kept = List<Compromise>()
-  for candidate in compromises.sorted_by(pain) {
+  ordered = gentlest_first(compromises)
+  for at, candidate in ordered {
+    invariant every done in ordered[..at] {
+      any chosen in kept { touches_no_more(chosen, done) }
+    }
+
+    invariant every chosen in kept { is_gentlest(chosen, ordered) }
+
     if kept.any(gentler => gentler.all((feature, _) => candidate.has(feature))) { continue }
+    prove every done in ordered[..at] { not touches_no_more(done, candidate) }
+    prove every place, other in ordered { not is_gentler(other, candidate) } by { cases place < at }
+    prove is_gentlest(candidate, ordered)
     kept.push(candidate)
   }
 
   kept.sorted_by(it => it.size)
+}
+
+fn gentlest_first(compromises: [Compromise]) -> List<Compromise> {
+  claim are_among(result, compromises) and are_among(compromises, result)
+  claim every later in 0..result.size {
+    every earlier in 0..=later { not is_gentler(result[later], result[earlier]) }
+  } by {
+    gentler_hurts_less(result[later], result[earlier])
+  }
+
+  compromises.sorted_by(pain)
 }
 
 spec fn are_among(chosen: [Compromise], all: [Compromise]) -> Bool {
@@ -132,21 +194,25 @@ fn with_alternatives_first(ranked: [Compromise]) -> List<Compromise> {
 }
 
 // Each build on sale suggests a compromise, which is to accept it as it is.
-fn candidates(laptops: [Laptop], needs: Needs) -> List<Compromise> {
-  claim every candidate in result { anything_fits(laptops, relax(needs, candidate)) }
+fn candidates(laptops: [Laptop], needs: Needs, firm: [Feature]) -> List<Compromise> {
   claim every candidate in result {
-    any build: Build {
-      laptops.has(build.laptop) and accepts_as_is(candidate, build, needs)
+    anything_fits(laptops, relax(needs, candidate)) and spares(candidate, firm)
+  }
+
+  claim every candidate in result { is_candidate(candidate, laptops, needs, firm) }
+  claim has_every_candidate(result, laptops, needs, firm)
+
+  all = on_sale(laptops).map(build => settle_for(build, needs))
+  prove has_every_candidate(all, laptops, needs, firm)
+  prove every candidate in all {
+    every build: Build {
+      if accepts_as_is(candidate, build, needs) {
+        spares(candidate, firm) == meets_firm(build, needs, firm)
+      }
     }
   }
 
-  claim every build: Build {
-    if laptops.has(build.laptop) {
-      any candidate in result { accepts_as_is(candidate, build, needs) }
-    }
-  }
-
-  on_sale(laptops).map(build => settle_for(build, needs))
+  all.filter(offer => firm.all(it => not offer.has(it)))
 }
 
 // The compromise gives way on just the needs that the build misses, and just as far.
@@ -195,10 +261,23 @@ pub fn shortfalls(build: Build, needs: Needs) -> Compromise {
 }
 
 // A rough measure of how much is given up. It only decides which compromises are worth showing.
-fn pain(compromise: Compromise) -> Int { compromise.map(hurt).sum() }
+fn pain(compromise: Compromise) -> Int {
+  claim result == exact_pain(compromise)
 
+  Feature.all.sum(feature => if compromise.get(feature) is some(given) {
+    hurt(feature, given)
+  } else {
+    0
+  })
+}
+
+// The divisor is capped so that rounding never makes a larger concession look as gentle as a
+// smaller one.
 fn hurt(feature: Feature, given: Concession) -> Int {
-  10_000 * importance(feature) * (given.wished - given.accepted).abs() / max(1, given.wished)
+  claim result == exact_hurt(feature, given)
+
+  scale = 10_000 * importance(feature)
+  scale * (given.wished - given.accepted).abs() / given.wished.clamp(1, scale)
 }
 
 // A tenth off the screen is felt more than a tenth off the storage, which a drive can make up for.

@@ -57,3 +57,7 @@ test "no offer asks for more than it has to" (seeds: List<(Feature, u8)>) {
     }
   }
 }
+
+test "an offer asks for no more than it has to, even if the wish dwarfs every laptop" {
+  expect summary([(:storage, 1_000_000_000)]) == ["storage 4000"]
+}

@@ -3,7 +3,7 @@ import json { Json }
 import ./answers { Answers }
 import ./builds { Build, anything_fits, is_needed }
 import ./clashes { find_clashes }
-import ./compromises { Compromise, is_fair, offers, relax, suits }
+import ./compromises { Compromise, is_fair, meets_firm, offers, relax, spares, suits }
 import ./features { Feature, Needs }
 import ./laptops { Laptop }
 import ./picks { Merit, Pick, recommend }
@@ -116,9 +116,15 @@ pub fn Search.preview(self, offer: Compromise, laptops: [Laptop]) -> List<Recomm
 pub fn Search.compromises(self, laptops: [Laptop], firm: [Feature]) -> List<Compromise> {
   claim every offer in result { not @preview(offer, laptops).is_empty() }
 
-  // There's no dead end: a buyer who's recommended nothing, and is firm on nothing, gets an offer.
-  claim if @recommendations(laptops).is_empty() and firm.is_empty() and not laptops.is_empty() {
-    not result.is_empty()
+  // A review keeps a fair compromise, so an offer isn't set aside as soon as it's agreed to.
+  claim every offer in result { is_fair(offer, laptops, @wishes()) and spares(offer, firm) }
+
+  // There's no dead end: a buyer who's recommended nothing gets an offer, so long as some laptop
+  // meets the wishes that they're firm on.
+  claim if @recommendations(laptops).is_empty() {
+    result.is_empty() == not any build: Build {
+      laptops.has(build.laptop) and meets_firm(build, @wishes(), firm)
+    }
   }
 
   if anything_fits(laptops, @wishes()) { [] } else { offers(laptops, @wishes(), firm) }
