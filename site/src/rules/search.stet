@@ -7,7 +7,7 @@ import ./compromises { Compromise, is_fair, meets_firm, offers, relax, spares, s
 import ./features { Feature, Needs }
 import ./laptops { Laptop }
 import ./picks { Merit, Pick, recommend }
-import ./receipts { Line, is_traced, itemize }
+import ./receipts { Line, is_in_proportion, is_traced, itemize }
 import ./wishes { needs_from }
 
 pub type Search { pub answers: Answers = Answers {}, pub readonly agreed: Compromise = Map() }
@@ -53,12 +53,26 @@ pub fn Search.recommendations(self, laptops: [Laptop]) -> List<Recommendation> {
   claim every shown in result { @is_priced_fairly(shown) }
   claim every shown in result { @is_not_oversold(shown.build) }
 
-  recommend(laptops, @needs()).map(pick => Recommendation {
+  recommend(laptops, @needs()).map(pick => @present(pick))
+}
+
+fn Search.present(self, pick: Pick) -> Recommendation {
+  proved require pick.build.meets(@needs())
+  proved require every upgrade in pick.build.upgrades {
+    is_needed(upgrade, pick.build.laptop, @needs())
+  }
+
+  claim result.build == pick.build and result.merits == pick.merits
+  claim @is_honored_by(result.build)
+    and @is_not_oversold(result.build)
+    and @is_priced_fairly(result)
+
+  Recommendation {
     build: pick.build,
     merits: pick.merits,
     lines: itemize(pick.build, @answers),
     price: pick.build.price(),
-  })
+  }
 }
 
 // It meets every wish, unless the buyer agreed to relax that very wish, and then it meets what
@@ -78,7 +92,9 @@ spec fn Search.is_priced_fairly(self, shown: Recommendation) -> Bool {
   shown.price == laptop.base.price + shown.lines.sum(it => it.upgrade.price)
     and shown.lines.map(it => it.upgrade) == shown.build.upgrades
     and every line in shown.lines {
-      is_needed(line.upgrade, laptop, @needs()) and is_traced(line, @answers)
+      is_needed(line.upgrade, laptop, @needs())
+        and is_traced(line, @answers)
+        and is_in_proportion(line, @answers)
     }
 }
 
