@@ -1,3 +1,4 @@
+import json
 import test_tabs { BrowserTab, css, open_blank_tab, open_tab }
 
 with test_tabs
@@ -61,4 +62,31 @@ test "an unsuitable compromise is set aside even if the browser won't save" {
   tab.set_storage_full(true)
   tab.visit("/?step=results")
   expect tab.texts(css("h1")) == ["No laptop does all of that"] and tab.is_visible(set_aside)
+}
+
+test "whatever was saved, the page shows laptops, or else a clash and an offer" (search: Search) {
+  tab = open_blank_tab()
+  tab.store(:local, "search", json.encode(search))
+  tab.visit("/?step=results")
+  is_stuck = tab.count(css(".price")) == 0
+  expect (tab.count(css(".clash")) > 0) == is_stuck
+  expect (tab.count(css(".offer")) > 0) == is_stuck
+}
+
+test "an example doesn't inherit a compromise, even one that would suit it" {
+  tab = open_tab("/")
+  tab.click("A filmmaker who wants it all")
+  tab.click("I can live with this: Settle for built-in graphics")
+  tab.visit("/")
+  tab.click("A filmmaker who wants it all")
+  expect tab.texts(css("h1")) == ["No laptop does all of that"]
+}
+
+test "Undo is withdrawn once it would erase a new compromise" {
+  tab = open_tab("/")
+  tab.click("Programming")
+  tab.click("A filmmaker who wants it all")
+  expect tab.is_visible("Undo")
+  tab.click("I can live with this: Settle for built-in graphics")
+  expect not tab.is_visible("Undo")
 }

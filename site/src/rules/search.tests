@@ -62,3 +62,18 @@ test "a concession that asks for more than its wish rules out no laptop" {
   shown = raised_memory([:tabs, :flights]).recommendations(catalog)
   expect shown.map(it => it.price) == [329, 849, 1149]
 }
+
+// The claims only cover calls that return, so this looks for one that doesn't.
+test "any part of the catalog has a way out of any saved search" (saved: Search, stock: [u8; 3]) {
+  laptops = stock.map(it => catalog[Int(it) % catalog.size])
+  search = saved.reviewed(laptops)
+  offered = search.compromises(laptops, [])
+  expect search.recommendations(laptops).is_empty() != offered.is_empty()
+  expect search.clashes(laptops).is_empty() == offered.is_empty()
+  for offer in offered {
+    var agreeing = copy search
+    agreeing.agree_to(offer)
+    expect not agreeing.review_compromise(laptops)
+    expect not agreeing.recommendations(laptops).is_empty()
+  }
+}
