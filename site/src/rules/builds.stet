@@ -155,6 +155,8 @@ pub fn all_builds(laptop: Laptop) -> List<Build> {
     }
 
     larger = builds.filter_map(it => it.adding(upgrade))
+
+    // A build that has followed a rival this far can follow it one upgrade further.
     prove every rival: Build {
       every build in builds {
         if has_just_these_of(build, rival, laptop.upgrades[..at]) {

@@ -41,6 +41,8 @@ pub fn find_clashes(laptops: [Laptop], needs: Needs) -> List<Needs> {
   by_size = subsets(needs).sorted_by(it => it.size)
   for at, subset in by_size {
     invariant every clash in found { is_clash(laptops, clash) and is_part_of(clash, needs) }
+
+    // A subset that can't be met either has an earlier clash inside it, or becomes the next one.
     invariant every done in by_size[..at] { is_explained(done, laptops, found) }
 
     proof smaller_parts_come_first(laptops, needs, by_size, at, found)

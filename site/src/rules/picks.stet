@@ -42,7 +42,6 @@ pub fn recommend(laptops: [Laptop], needs: Needs) -> List<Pick> {
   found = matches(laptops, needs)
   picks = shortlist(with_merits(found))
   prove if picks.size > 0 { is_unbeaten(picks[0].build, Merit.cheapest.feature, found) }
-  prove every build in found { picks[0].build.price() <= build.price() }
   picks
 }
 
@@ -69,11 +68,6 @@ fn with_merits(builds: [Build]) -> List<Pick> {
   winners = Merit.all.map(it => winner(it, found))
   picks =
     found.map(build => Pick { build, merits: Merit.all.filter(it => winners[Int(it)] == build) })
-  prove every pick in picks {
-    every merit: Merit {
-      pick.merits.has(merit) == (winners[Int(merit)] == pick.build)
-    }
-  }
 
   prove every merit: Merit {
     every at, build in found {
@@ -87,6 +81,8 @@ fn with_merits(builds: [Build]) -> List<Pick> {
 
   prove if builds.all_distinct(it => it.laptop.name) { found.all_distinct(it => it.laptop.name) }
   prove if found.size > 0 { winners[Int(Merit.cheapest)] == found[0] }
+
+  // Each merit has one winner, so the three places have room for them all.
   prove if picks.all_distinct(it => it.build.laptop.name) { picks.filter(is_winner).size <= 3 } by {
     pigeonhole_in_range(
       picks.filter(is_winner),

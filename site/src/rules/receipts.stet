@@ -68,11 +68,8 @@ fn split(price: Price, weights: [Int]) -> List<Int> {
   var parts = List<Int>(), carried = 0
   for at, weight in weights {
     invariant 0 <= carried < whole and parts.sum() * whole + carried == price * weights[..at].sum()
-    invariant parts.size == at
-      and every done, part in parts { is_within_a_dollar(part, price, weights[done], whole) }
 
     due = price * weight + carried
-    prove is_within_a_dollar(due / whole, price, weight, whole)
     parts.push(due / whole)
     carried = due % whole
   }

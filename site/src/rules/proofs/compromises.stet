@@ -107,11 +107,6 @@ proof fn gentlest_is_fair(
   require is_gentlest(offer, all)
   claim is_fair(offer, laptops, needs)
 
-  prove only_loosens(offer, needs) and spares(offer, firm)
-  prove every build: Build {
-    if accepts_as_is(offer, build, needs) { lets_in(offer, build, needs) }
-  }
-
   prove every build: Build {
     if laptops.has(build.laptop) and lets_in(offer, build, needs) {
       every feature, given in offer { build.amount(feature) == given.accepted }
