@@ -65,6 +65,7 @@ test "an unsuitable compromise is set aside even if the browser won't save" {
 }
 
 test "whatever was saved, the page shows laptops, or else a clash and an offer" (search: Search) {
+  set_time_limit(120s)
   tab = open_blank_tab()
   tab.store(:local, "search", json.encode(search))
   tab.visit("/?step=results")

@@ -132,5 +132,6 @@ fn battery(hours: Int, price: Price, weight: u8) -> Upgrade {
 }
 
 test "no two laptops share a name, since the page tells them apart by it" {
-  expect Set.of(catalog.map(it => it.name)).size == 20
+  expect Set.of(catalog.map(it => it.name)).size == catalog.size
+  expect catalog.size == 20
 }
