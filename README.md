@@ -13,29 +13,39 @@ It's written in Stet, whose pages are experimental. It needs Node 22.15 or later
 
 ## What's proved
 
-These hold for any answers and any catalog, for calls that return. The files are in site/src/rules/.
+These hold for any answers, any saved compromise and any catalog, for calls that return. The files are in site/src/rules/.
 
 | Rule | Where |
 |-|-|
+| The needs cover every answer, all that's stored, and the programs that are open together. None is higher than that, and there's none on a feature that no answer asks about. | wishes.stet, answers.stet |
 | A recommendation meets every need, unless the buyer agreed to relax that very need, and then it meets what they agreed to. | search.stet |
-| Each compromise on offer brings back at least one laptop, and leaves alone the wishes that are marked as firm. | search.stet, compromises.stet |
 | The price is exactly the base price plus the listed upgrades. | search.stet |
-| An upgrade is only added if the base model falls short of a need, and it's the smallest that will do. | builds.stet, search.stet |
-| An upgrade's shares add up to its price, and each is for an answer that was given and that asks for that part. | receipts.stet |
-| If any way of ordering a laptop would fit, the one that's tried fits too, and costs no more. So "nothing fits" is never a miss. | completeness.stet |
-| Three laptops are recommended, or all that fit if there are fewer. No match beats one at a merit that it's given, such as "Lightest". | picks.stet |
-| No laptop meets all the wishes in a clash, but one would if any of them were left out. | clashes.stet |
-| The needs cover every answer, all that's stored, and the programs that are open together. There's no need on a feature that no answer asks about. | wishes.stet |
+| An upgrade is only added if the base model falls short of what the answers call for, and it's the smallest that will do. No compromise can raise a need. | search.stet, compromises.stet |
+| An upgrade's shares add up to its price. Each answer that sets the need has one, within a dollar of its part of the demand, and no other answer has. | receipts.stet, wishes.stet |
+| If any way of ordering a laptop would fit, the one that's tried fits too, and costs no more. So "nothing fits" is never a miss. | completeness.stet, builds.stet |
+| Three laptops are recommended, or all that fit if there are fewer. The first is the cheapest way to meet the needs. No match beats one at a merit that it's given, such as "Lightest". | picks.stet |
+| If the catalog's names all differ, no laptop is recommended twice, and the lightest match and the longest lasting are both there. | picks.stet |
+| No laptop meets all the wishes in a clash, but one would if any of them were left out. Every clash is found, so a buyer who's recommended nothing has one to see, unless the catalog is empty. | clashes.stet, search.stet |
+| That buyer is also offered a compromise, unless no laptop meets the wishes that are marked as firm. | search.stet |
+| Each offer brings back at least one laptop, leaves the firm wishes alone, and only loosens the others. It gives up no more than it has to: take back any of one concession, and nothing fits. | search.stet, compromises.stet |
+| A new search has no compromise, and only agreeing puts one in place. Any other change to a search keeps it whole or clears it. | search.stet |
+| A review sets a compromise aside exactly when it doesn't loosen today's wishes, isn't enough, or gives up more than it has to. The answers stay. | search.stet |
 
-A laptop's type rules out a larger upgrade that costs or weighs less than a smaller one of the same part.
+The compiler also checks that nothing on the page but an offer's card can agree to a compromise (site/src/app.stet). A laptop's type rules out a larger upgrade that costs or weighs less than a smaller one of the same part.
+
+## Where the proofs stop
+
+- They take the tables as given: what each habit demands, what each laptop has, and the two lookups that read them (`Habit.demand` and `Specs.amount`).
+- They can't tell who wrote a saved search. Its answers are taken at their word, even two to one question, and a compromise that passes the review counts as the buyer's choice.
+- They don't rule out a panic. Any overflow or index that isn't proved safe is checked at run time.
 
 ## What's only tested
 
-- Whenever nothing fits, there's a clash to show, and a compromise to offer unless the firm wishes clash with each other.
-- No compromise gives up more than it has to, and a need is no higher than its answers add up to.
-- Which laptops, clashes and compromises are chosen, their order, and the proportions of the shares.
-- When a compromise is set aside.
-- Everything that's drawn, along with saving, Undo, two tabs at once, and fitting a phone.
+- That the page reviews the compromise after each change of answers, as it loads, and when another tab saves.
+- That an offer's button agrees to the offer on its card, and that Undo brings back the search that it replaced.
+- Which clashes and compromises are shown when there are too many, which laptops fill the spare places, and the order of them all, apart from the cheapest laptop.
+- That this catalog's names all differ, that the two lookups read their tables rightly, and that no saved search causes a panic.
+- Everything that's drawn, along with saving, two tabs at once, and fitting a phone.
 
 What each habit demands (habits.stet) and how much each concession hurts (compromises.stet) are our own rough estimates. Nothing checks them against real laptops.
 
@@ -45,11 +55,11 @@ What each habit demands (habits.stet) and how much each concession hurts (compro
 - An upgrade's price is split among the answers that set the need, by how much each asks for. A share isn't what you'd save by dropping that answer.
 - Larger batteries and graphics cards add weight, which counts against the limit.
 - The cheapest, the lightest and the longest lasting are recommended. If one laptop is several of those, the cheapest of the rest fill in.
-- There's one compromise at a time, though it may touch several wishes. It's set aside, with a notice, if a wish that it relaxed changes, or if it's no longer needed or no longer enough.
+- There's one compromise at a time, though it may touch several wishes. It's set aside, with a notice, if a wish that it relaxed changes, if it's no longer enough, or if it now gives up more than it has to. It's never trimmed to fit, since the buyer didn't choose the trimmed one. A saved compromise gets the same review.
 - A skipped question adds no need. The answers and the compromise are saved in the browser, but the "won't budge" ticks aren't.
 
 ## The code
 
-site/src/rules/ has the rules, with no vars or views. site/src/state.stet keeps the search, and site/src/views/ draws it.
+site/src/rules/ has the rules, with no vars or views, and its proofs/ has the longer lemmas. site/src/state.stet keeps the search, and site/src/views/ draws it.
 
 The page uses Stet's look, icons, toasts and data table. It leaves out the dialog widget, since Start over can be undone and so needn't ask first. It also leaves out the tabs widget, since the steps are links, each with its own address.
