@@ -70,7 +70,7 @@ pub fn Answers.open_together(self) -> List<Habit> {
 }
 
 // A habit that was listed twice would be paid for twice.
-spec fn has_no_repeats(habits: [Habit]) -> Bool {
+pub spec fn has_no_repeats(habits: [Habit]) -> Bool {
   every later in 0..habits.size {
     every earlier in 0..later { habits[earlier] != habits[later] }
   }

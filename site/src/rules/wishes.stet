@@ -1,5 +1,5 @@
 // Turns answers into hardware needs, and remembers which answers lie behind each.
-import ./answers { Answers }
+import ./answers { Answers, has_no_repeats }
 import ./features { Feature, Needs }
 import ./habits { Habit, system_share }
 
@@ -51,6 +51,7 @@ pub fn wish_for(answers: Answers, feature: Feature) -> Wish? {
       or (feature == :memory and is_the_sum(wish, answers.open_together(), feature))
   }
 
+  claim if result is some(wish) { has_no_repeats(wish.reasons) }
   claim if feature == :price { result?.limit == answers.budget.map(it => Int(it)) }
 
   if feature == :price { return Wish { limit: try answers.budget, reasons: [] } }
@@ -94,6 +95,7 @@ spec fn is_the_sum(wish: Wish, habits: [Habit], feature: Feature) -> Bool {
 
 fn most_demanding(habits: [Habit], feature: Feature) -> Wish? {
   claim (result is none) == habits.is_empty()
+  claim if result is some(wish) and has_no_repeats(habits) { has_no_repeats(wish.reasons) }
   claim if result is some(wish) {
     not wish.reasons.is_empty()
       and wish.reasons.all(it => habits.has(it))
@@ -116,6 +118,7 @@ pub fn added_up(habits: [Habit], feature: Feature) -> Wish {
   claim every habit in result.reasons { habits.has(habit) and habit.demand(feature) > 0 }
   claim if result.reasons.is_empty() { result.limit == system_share(feature) }
   claim is_the_sum(result, habits, feature)
+  claim if has_no_repeats(habits) { has_no_repeats(result.reasons) }
 
   Wish {
     limit: habits.sum(it => Int(it.demand(feature))) + system_share(feature),
