@@ -91,3 +91,12 @@ test "Undo is withdrawn once it would erase a new compromise" {
   tab.click("I can live with this: Settle for built-in graphics")
   expect not tab.is_visible("Undo")
 }
+
+test "of two saved answers to one question, only the later is paid for" {
+  said = `{"habits":["office","some_photos","many_photos"],"run_alone":[]}`
+  tab = open_saved(each(Source.all), said, "")
+
+  // That's 470 GB. With the snapshots too it would be 520 GB, and need the 1 TB drive.
+  expect tab.texts(css("article:first-child .entry"))
+    == ["Base model $399", "512 GB of storage +$50", "Total $449"]
+}
