@@ -36,7 +36,7 @@ The compiler also checks that nothing on the page but an offer's card can agree 
 ## Where the proofs stop
 
 - They take the tables as given: what each habit demands, what each laptop has, and the two lookups that read them (`Habit.demand` and `Specs.amount`).
-- They can't tell who wrote a saved search. Its answers are taken at their word, even two to one question, and a compromise that passes the review counts as the buyer's choice.
+- They can't tell who wrote a saved search. Its answers are taken at their word, and a compromise that passes the review counts as the buyer's choice.
 - They don't rule out a panic. Any overflow or index that isn't proved safe is checked at run time.
 
 ## What's only tested
@@ -56,6 +56,7 @@ What each habit demands (habits.stet) and how much each concession hurts (compro
 - Larger batteries and graphics cards add weight, which counts against the limit.
 - The cheapest, the lightest and the longest lasting are recommended. If one laptop is several of those, the cheapest of the rest fill in.
 - There's one compromise at a time, though it may touch several wishes. It's set aside, with a notice, if a wish that it relaxed changes, if it's no longer enough, or if it now gives up more than it has to. It's never trimmed to fit, since the buyer didn't choose the trimmed one. A saved compromise gets the same review.
+- If a saved search has two answers to a question that takes one, the later one stays.
 - A skipped question adds no need. The answers and the compromise are saved in the browser, but the "won't budge" ticks aren't.
 
 ## The code

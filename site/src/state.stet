@@ -1,4 +1,5 @@
 // The buyer's search, which is kept in the browser, and all the ways to change it.
+import json
 import storage
 import widgets/toasts
 import ./rules/answers { Answers }
@@ -11,7 +12,18 @@ import ./rules/search { Recommendation, Search }
 import ./rules/wishes { wish_for }
 
 // Any later change stops `start_with`, so that its Undo can't erase that change.
-live saved = storage.slot("search", Search(Answers {}), on.outside_change: start_with.stop())
+live saved = storage.slot(
+  "search",
+  Search(Answers {}),
+  from_text: read_search,
+  on.outside_change: start_with.stop(),
+)
+
+fn read_search(text: Str) -> Search? {
+  var search = try json.try_decode<Search>(text)
+  search.answers.drop_superseded()
+  search
+}
 
 // What's saved may come from another tab, or from a visit when the catalog was different. So the
 // page only ever shows it after a review.

@@ -1,6 +1,5 @@
 import json
 import test_tabs { BrowserTab, css, open_blank_tab, open_tab }
-import ./views/visits { open_with }
 
 with test_tabs
 
@@ -100,6 +99,8 @@ test "of two saved answers to one question, only the later is paid for" {
   // That's 470 GB. With the snapshots too it would be 520 GB, and need the 1 TB drive.
   expect tab.texts(css("article:first-child .entry"))
     == ["Base model $399", "512 GB of storage +$50", "Total $449"]
+  tab.store(:local, "search", saved_text(`{"habits":["many_photos","some_photos"]}`, ""))
+  expect tab.texts(css(".need")) == ["110 GB of storage for your snapshots"]
 }
 
 test "any saved habits need just what they would if they'd been clicked in turn" (
@@ -108,7 +109,8 @@ test "any saved habits need just what they would if they'd been clicked in turn"
   set_time_limit(120s)
   var clicked = Answers {}
   for habit in habits { clicked.choose(habit) }
-  tab = open_with("photos", clicked)
+  tab = open_tab("/?step=photos")
+  tab.store(:local, "search", json.encode(Search(clicked)))
   expected = tab.texts(css(".need"))
   tab.store(:local, "search", json.encode(Search(Answers { habits })))
   expect tab.texts(css(".need")) == expected

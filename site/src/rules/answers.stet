@@ -22,6 +22,23 @@ pub fn Answers.choose(edit self, habit: Habit) {
   @habits = @habits.filter(it => it != habit and not habit.rules_out(it)) + [habit]
 }
 
+// Saved answers haven't been through `choose`, so one may rule out another. The later one stays.
+pub fn Answers.drop_superseded(edit self) {
+  claim every habit: Habit {
+    @habits.has(habit) == if habit.topic.allows_several {
+      old @habits.has(habit)
+    } else {
+      (old @habits).last_where(it => it.topic == habit.topic) == habit
+    }
+  }
+
+  claim self == Answers { ..old self, habits: @habits }
+
+  @habits = @habits.filter(habit => {
+    habit.topic.allows_several or @habits.last_where(it => it.topic == habit.topic) == habit
+  })
+}
+
 pub fn Answers.drop(edit self, habit: Habit) {
   claim every other: Habit {
     @habits.has(other) == (other != habit and old @habits.has(other))
