@@ -1,4 +1,4 @@
-import test_tabs { css, open_tab }
+import test_tabs { css, open_tab, wait }
 import ./rules/habits { Habit }
 import ./views/visits { open_with }
 
@@ -58,6 +58,24 @@ test "an example goes straight to its results, and doesn't cost the buyer their 
   expect tab.texts(css(".price")) == ["$979", "$999", "$1,149"]
   tab.click("Undo")
   expect tab.texts(css(".price")) == ["$2,149", "$2,449", "$2,599"]
+}
+
+test "a buyer who looks at a second example can still get their own answers back" {
+  tab = open_tab("/")
+  tab.click("3D design")
+  tab.click("A student")
+  tab.back()
+  tab.click("A photographer")
+  tab.click("Undo")
+  expect tab.texts(css(".price")) == ["$2,149", "$2,449", "$2,599"]
+}
+
+test "a buyer who takes a minute over an example can still get their own answers back" {
+  tab = open_tab("/")
+  tab.click("3D design")
+  tab.click("A student")
+  wait(1m)
+  expect tab.is_visible("Undo")
 }
 
 test "saved answers that can't be read give a fresh start" {
