@@ -1,5 +1,5 @@
 import json
-import test_tabs { BrowserTab, css, open_blank_tab, open_tab }
+import test_tabs { BrowserTab, css, open_blank_tab, open_tab, role, wait }
 
 with test_tabs
 
@@ -114,4 +114,27 @@ test "any saved habits need just what they would if they'd been clicked in turn"
   expected = tab.texts(css(".need"))
   tab.store(:local, "search", json.encode(Search(Answers { habits })))
   expect tab.texts(css(".need")) == expected
+}
+
+const replacers: List<Text> = [
+  "Start over",
+  "A student",
+  "A photographer",
+  "A filmmaker who wants it all",
+]
+
+test "however a buyer looks around, and for however long, Undo brings back their own search" {
+  set_time_limit(120s)
+  tab = open_saved(:last_visit, big_light_and_cheap, spending(1349))
+  own = tab.stored(:local, "search")
+  pause = each(1s, 1h)
+  for _ in 0..each(1..=3) {
+    tab.click(role(:link, "Programs"))
+    button = each(replacers)
+    if tab.is_enabled(button) { tab.click(button) }
+    wait(pause)
+  }
+
+  tab.click("Undo")
+  expect tab.stored(:local, "search") == own
 }
