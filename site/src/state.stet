@@ -11,12 +11,11 @@ import ./rules/habits { Habit }
 import ./rules/search { Recommendation, Search }
 import ./rules/wishes { wish_for }
 
-// Any later change stops `start_with`, so that its Undo can't erase that change.
 live saved = storage.slot(
   "search",
   Search(Answers {}),
   from_text: read_search,
-  on.outside_change: start_with.stop(),
+  on.outside_change: withdraw_undo(),
 )
 
 fn read_search(text: Str) -> Search? {
@@ -50,12 +49,12 @@ pub fn recommendations_with(compromise: Compromise) -> List<Recommendation> {
 }
 
 pub fn agree_to(compromise: Compromise) {
-  start_with.stop()
+  withdraw_undo()
   @saved.change(it => it.agree_to(compromise))
 }
 
 pub fn withdraw_compromise() {
-  start_with.stop()
+  withdraw_undo()
   @saved.change(it => it.withdraw_compromise())
 }
 
@@ -70,7 +69,7 @@ pub fn set_run_alone(program: Habit, is_alone: Bool) {
 pub fn set_budget(budget: u16?) { revise(it => it.budget = budget) }
 
 fn revise(change: pure fn(edit Answers)) {
-  start_with.stop()
+  withdraw_undo()
   was_dropped = @saved.change(search => {
     change(edit search.answers)
     search.review_compromise(catalog)
@@ -90,12 +89,25 @@ task forget_unsuitable_compromise {
   }
 }
 
-// Replaces the whole search, and offers to bring it back.
+// The buyer's own search, for as long as Undo is on offer.
+var displaced: Search? = none
+
+// Replaces the whole search, and offers to bring back the buyer's own. If this follows another
+// replacement, that's the search from before the first.
 pub action start_with(fresh: Answers, notice: Text) {
   restart if running
 
-  previous = copy @saved.value
+  own = @displaced else copy @saved.value
   @saved.set(Search(fresh))
-  if previous.answers == Answers {} { return }
-  if await toasts.show_with_button(notice, "Undo") { @saved.set(previous) }
+  if own.answers == Answers {} { return }
+  @displaced = own
+  is_undone = await toasts.show_with_button(notice, "Undo", duration: 0s)
+  @displaced = none
+  if is_undone { @saved.set(own) }
+}
+
+// Any later change calls this, so that Undo can't erase it.
+fn withdraw_undo() {
+  start_with.stop()
+  @displaced = none
 }

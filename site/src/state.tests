@@ -138,3 +138,15 @@ test "however a buyer looks around, and for however long, Undo brings back their
   tab.click("Undo")
   expect tab.stored(:local, "search") == own
 }
+
+test "an example that the buyer has changed, or chosen to keep, is their own search" {
+  tab = open_tab("/")
+  tab.click("3D design")
+  tab.click("A student")
+  tab.back()
+  tab.click(each("Programming", "Dismiss"))
+  own = tab.stored(:local, "search")
+  tab.click("Start over")
+  tab.click("Undo")
+  expect tab.stored(:local, "search") == own
+}

@@ -25,11 +25,12 @@ pub fn Answers.choose(edit self, habit: Habit) {
 // Saved answers haven't been through `choose`, so one may rule out another. The later one stays.
 pub fn Answers.drop_superseded(edit self) {
   claim every habit: Habit {
-    @habits.has(habit) == if habit.topic.allows_several {
-      old @habits.has(habit)
-    } else {
-      (old @habits).last_where(it => it.topic == habit.topic) == habit
-    }
+    @habits.has(habit)
+      == if habit.topic.allows_several {
+        old @habits.has(habit)
+      } else {
+        (old @habits).last_where(it => it.topic == habit.topic) == habit
+      }
   }
 
   claim self == Answers { ..old self, habits: @habits }
