@@ -150,3 +150,22 @@ test "an example that the buyer has changed, or chosen to keep, is their own sea
   tab.click("Undo")
   expect tab.stored(:local, "search") == own
 }
+
+test "Undo doesn't erase answers from another tab that this one missed" {
+  tab = open_tab("/")
+  tab.click("3D design")
+  tab.click("Start over")
+  tab.store(:local, "search", saved_text(`{"habits":["coding"]}`, ""), is_heard: false)
+  tab.click("Undo")
+  expect tab.is_checked("Programming") and not tab.is_checked("3D design")
+  expect tab.is_visible("Your search has changed in another tab, so we've left it as it is.")
+}
+
+test "Undo brings back answers from another tab that this one missed before starting over" {
+  tab = open_tab("/")
+  tab.click("3D design")
+  tab.store(:local, "search", saved_text(`{"habits":["modeling","coding"]}`, ""), is_heard: false)
+  tab.click("Start over")
+  tab.click("Undo")
+  expect tab.is_checked("Programming") and tab.is_checked("3D design")
+}
