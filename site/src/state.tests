@@ -127,10 +127,9 @@ test "however a buyer looks around, and for however long, Undo brings back their
   set_time_limit(120s)
   tab = open_saved(:last_visit, big_light_and_cheap, spending(1349))
   own = tab.stored(:local, "search")
-  pause = each(1s, 1h)
-  for _ in 0..each(1..=3) {
+  (first, second) = (each(replacers), each(replacers))
+  for (button, pause) in [(first, 1s), (second, 1h), (first, 1h)] {
     tab.click(role(:link, "Programs"))
-    button = each(replacers)
     if tab.is_enabled(button) { tab.click(button) }
     wait(pause)
   }
