@@ -168,3 +168,31 @@ test "Undo brings back answers from another tab that this one missed before star
   tab.click("Undo")
   expect tab.is_checked("Programming") and tab.is_checked("3D design")
 }
+
+// Presses a control and then any Undo. Another tab saves before the press at `moment`.
+fn saved_after(step: Str, control: Str, moment: Int, is_heard: Bool) -> Text? {
+  tab = open_blank_tab(browser: if is_heard { "awake" } else { "asleep" })
+  tab.store(:local, "search", saved_text(big_light_and_cheap, spending(1349)))
+  tab.visit("/?step={step}")
+  theirs = saved_text(`{"habits":["coding"],"run_alone":[]}`, "")
+  for at, button in [control, "Undo"] {
+    if at == moment { tab.store(:local, "search", theirs, is_heard: is_heard) }
+    if tab.is_visible(button) { tab.click(button) }
+  }
+
+  tab.stored(:local, "search")
+}
+
+test "no control loses another tab's answer, whether or not this tab has heard of it" {
+  (step, control) = each(
+    ("programs", "Start over"),
+    ("programs", "A student"),
+    ("programs", "Video calls"),
+    ("travel", "Desk to sofa"),
+    ("results", "Choose differently"),
+  )
+
+  moment = each(0, 1)
+  missed = saved_after(step, control, moment, false) else ""
+  expect missed.contains("coding") and missed == saved_after(step, control, moment, true)
+}
