@@ -92,6 +92,10 @@ test "the page still works if the browser won't save" {
   tab.click("3D design")
   tab.click("Dozens of tabs")
   expect tab.is_visible("24 GB of memory")
+  tab.click("A student")
+  tab.click("Start over")
+  tab.click("Undo")
+  expect tab.is_visible("24 GB of memory")
 }
 
 test "clicking about at random breaks nothing" {

@@ -94,20 +94,32 @@ var displaced: Search? = none
 
 // Replaces the whole search, and offers to bring back the buyer's own. If this follows another
 // replacement, that's the search from before the first.
-pub action start_with(fresh: Answers, notice: Text) {
-  restart if running
-
+pub fn start_with(fresh: Answers, notice: Str) {
+  @saved.read_again()  // This tab may have missed another's save.
   own = @displaced else copy @saved.value
   @saved.set(Search(fresh))
-  if own.answers == Answers {} { return }
+  if own.answers != Answers {} { offer_undo(own, notice) }
+}
+
+action offer_undo(own: Search, notice: Text) {
+  restart if running
+
   @displaced = own
-  is_undone = await toasts.show_with_button(notice, "Undo", duration: 0s)
+  if await toasts.show_with_button(notice, "Undo", duration: 0s) { undo() }
   @displaced = none
-  if is_undone { @saved.set(own) }
+}
+
+fn undo() {
+  @saved.read_again()  // If this finds another tab's save, that withdraws the Undo.
+  if @displaced is some(own) {
+    @saved.set(own)
+  } else {
+    toasts.show("Your search has changed in another tab, so we've left it as it is.")
+  }
 }
 
 // Any later change calls this, so that Undo can't erase it.
 fn withdraw_undo() {
-  start_with.stop()
+  offer_undo.stop()
   @displaced = none
 }
