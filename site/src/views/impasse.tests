@@ -108,3 +108,11 @@ test "clashes after the third are only counted" {
   expect tab.count(css(".clash")) == 3
   expect tab.has_text(css(".others"), "We found 1 more clash.")
 }
+
+test "a buyer who won't budge on the budget, and chooses differently, isn't asked to spend more" {
+  tab = open_with("results", big_light_and_cheap)
+  tab.click("$1,000 or less")
+  tab.click("I can live with this: Carry 5.4 lb")
+  tab.click("Choose differently")
+  expect tab.is_checked("$1,000 or less") and not tab.is_visible(spend_more)
+}
