@@ -18,6 +18,25 @@ test "the questions come in order, and answers outlast Back and a reload" {
   expect tab.is_checked("Video calls") and not tab.is_checked("Programming")
 }
 
+test "whatever is ticked on any screen is still there after leaving it, and after a reload" {
+  step = each(Step.all)
+  tab = open_with(step.name, Answers { habits: [:tabs, :calls, :flights, :large_text] })
+  if tab.count(css("main label:first-of-type input")) == 0 {
+    expect step is :budget | :catalog
+    return
+  }
+
+  untouched = tab.screen()
+  tab.click(css("main label:first-of-type input"))
+  ticked = tab.screen()
+  expect ticked != untouched
+  tab.click("Catalog")
+  tab.back()
+  expect tab.screen() == ticked
+  tab.reload()
+  expect tab.screen() == ticked
+}
+
 test "a question with one answer keeps only the latest" {
   tab = open_tab("/?step=travel")
   tab.click("Around the world")
