@@ -58,7 +58,7 @@ What each habit demands (habits.stet) and how much each concession hurts (compro
 - There's one compromise at a time, though it may touch several wishes. It's set aside, with a notice, if a wish that it relaxed changes, if it's no longer enough, or if it now gives up more than it has to. It's never trimmed to fit, since the buyer didn't choose the trimmed one. A saved compromise gets the same review.
 - An example and Start over each replace the search. Undo brings back the buyer's own, even after several of them in a row. It's on offer until it's dismissed, the page is reloaded, or an answer or the compromise changes.
 - If a saved search has two answers to a question that takes one, the later one stays.
-- A skipped question adds no need. The answers and the compromise are saved in the browser, but the "won't budge" ticks aren't.
+- A skipped question adds no need. The answers, the compromise and the "won't budge" ticks are saved in the browser. A tick stays on its feature, such as the budget, when the figure changes.
 
 ## The code
 

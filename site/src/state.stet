@@ -30,6 +30,7 @@ live current = @saved.value.reviewed(catalog)
 
 pub live answers = @current.answers
 pub live agreed = @current.agreed
+pub live firm = @current.firm
 pub live wishes = @current.wishes()
 pub live needs = @current.needs()
 pub live recommendations = @current.recommendations(catalog)
@@ -42,7 +43,7 @@ pub fn reasons_for(feature: Feature) -> List<Habit> { wish_for(@answers, feature
 
 pub fn clashes() -> List<Needs> { @current.clashes(catalog) }
 
-pub fn compromises(firm: [Feature]) -> List<Compromise> { @current.compromises(catalog, firm) }
+pub fn compromises() -> List<Compromise> { @current.compromises(catalog) }
 
 pub fn recommendations_with(compromise: Compromise) -> List<Recommendation> {
   @current.preview(compromise, catalog)
@@ -56,6 +57,11 @@ pub fn agree_to(compromise: Compromise) {
 pub fn withdraw_compromise() {
   withdraw_undo()
   @saved.change(it => it.withdraw_compromise())
+}
+
+// This leaves Undo on offer, since trying the ticks is part of looking at an example.
+pub fn set_firm(feature: Feature, is_firm: Bool) {
+  @saved.change(it => it.set_firm(feature, is_firm))
 }
 
 pub fn set_habit(habit: Habit, is_chosen: Bool) {
@@ -118,7 +124,7 @@ fn undo() {
   }
 }
 
-// Any later change calls this, so that Undo can't erase it.
+// A new answer or compromise calls this, so that Undo can't erase it.
 fn withdraw_undo() {
   offer_undo.stop()
   @displaced = none

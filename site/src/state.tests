@@ -9,7 +9,7 @@ const big_light_and_cheap = `{"habits":["commute","large_text"],"run_alone":[],"
 type Source = last_visit | other_tab
 
 fn saved_text(said: Str, concessions: Str) -> Text {
-  "\{\"answers\":{said},\"agreed\":[{concessions}]}"
+  "\{\"answers\":{said},\"agreed\":[{concessions}],\"firm\":[]}"
 }
 
 fn open_saved(source: Source, said: Str, concessions: Str) -> BrowserTab {
@@ -71,6 +71,12 @@ test "whatever was saved, the page shows laptops, or else a clash and an offer" 
   tab.visit("/?step=results")
   is_stuck = tab.count(css(".price")) == 0
   expect (tab.count(css(".clash")) > 0) == is_stuck
+  if tab.count(css(".stuck")) > 0 {
+    for wish in tab.texts(css(".pill")) {
+      if tab.is_checked(wish) { tab.click(wish) }
+    }
+  }
+
   expect (tab.count(css(".offer")) > 0) == is_stuck
 }
 
@@ -195,4 +201,22 @@ test "no control loses another tab's answer, whether or not this tab has heard o
   moment = each(0, 1)
   missed = saved_after(step, control, moment, false) else ""
   expect missed.contains("coding") and missed == saved_after(step, control, moment, true)
+}
+
+test "a search that was saved without its firm wishes still loads" {
+  tab = open_tab("/?step=results")
+  text = saved_text(big_light_and_cheap, spending(1349))
+  tab.store(:local, "search", text.replace(`,"firm":[]`, ""))
+  expect tab.texts(css(".agreement h3")) == ["Spend $1,349"]
+}
+
+test "firm wishes go with their search, and come back with it" {
+  tab = open_saved(:last_visit, big_light_and_cheap, "")
+  tab.click("$1,000 or less")
+  tab.click(role(:link, "Programs"))
+  tab.click("A filmmaker who wants it all")
+  expect not tab.is_checked("$1,600 or less")
+  tab.click("3.5 lb or less")
+  tab.click("Undo")
+  expect tab.is_checked("$1,000 or less") and not tab.is_checked("3.5 lb or less")
 }

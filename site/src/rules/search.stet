@@ -1,4 +1,5 @@
-// One buyer's search: what they've answered, and the compromise that they've agreed to, if any.
+// One buyer's search: what they've answered, the wishes that they won't budge on, and the
+// compromise that they've agreed to, if any.
 import json { Json }
 import ./answers { Answers }
 import ./builds { Build, anything_fits, is_needed }
@@ -10,9 +11,14 @@ import ./picks { Merit, Pick, recommend }
 import ./receipts { Line, is_in_proportion, is_traced, itemize }
 import ./wishes { needs_from }
 
-pub type Search { pub answers: Answers = Answers {}, pub readonly agreed: Compromise = Map() }
+pub type Search {
+  pub answers: Answers = Answers {},
+  pub readonly agreed: Compromise = Map(),
+  pub readonly firm: List<Feature> = [],
+}
   // Only `agree_to` puts a compromise in place. Anything else keeps it whole, or clears it.
   claim every method except [agree_to] { identical(@agreed, old @agreed) or @agreed.is_empty() }
+  claim every method except [set_firm] { @firm == old @firm }
 
 pub Search is Json
 
@@ -20,7 +26,7 @@ pub Search is Json
 pub data Recommendation { build: Build, merits: List<Merit>, lines: List<Line>, price: Int }
 
 pub fn Search.new(answers: Answers) -> Search {
-  claim result.answers == answers and result.agreed.is_empty()
+  claim result.answers == answers and result.agreed.is_empty() and result.firm.is_empty()
 
   Search { answers }
 }
@@ -35,6 +41,17 @@ pub fn Search.withdraw_compromise(edit self) {
   claim @agreed.is_empty() and @answers == old @answers
 
   @agreed = Map()
+}
+
+pub fn Search.set_firm(edit self, feature: Feature, is_firm: Bool) {
+  claim every other: Feature {
+    @firm.has(other) == if other == feature { is_firm } else { old @firm.has(other) }
+  }
+
+  claim identical(self, Search { ..old self, firm: @firm })
+
+  @firm.retain(it => it != feature)
+  if is_firm { @firm.push(feature) }
 }
 
 pub fn Search.wishes(self) -> Needs { needs_from(@answers) }
@@ -129,21 +146,21 @@ pub fn Search.preview(self, offer: Compromise, laptops: [Laptop]) -> List<Recomm
   Search { ..self, agreed: offer }.recommendations(laptops)
 }
 
-pub fn Search.compromises(self, laptops: [Laptop], firm: [Feature]) -> List<Compromise> {
+pub fn Search.compromises(self, laptops: [Laptop]) -> List<Compromise> {
   claim every offer in result { not @preview(offer, laptops).is_empty() }
 
   // A review keeps a fair compromise, so an offer isn't set aside as soon as it's agreed to.
-  claim every offer in result { is_fair(offer, laptops, @wishes()) and spares(offer, firm) }
+  claim every offer in result { is_fair(offer, laptops, @wishes()) and spares(offer, @firm) }
 
   // There's no dead end: a buyer who's recommended nothing gets an offer, so long as some laptop
   // meets the wishes that they're firm on.
   claim if @recommendations(laptops).is_empty() {
     result.is_empty() == not any build: Build {
-      laptops.has(build.laptop) and meets_firm(build, @wishes(), firm)
+      laptops.has(build.laptop) and meets_firm(build, @wishes(), @firm)
     }
   }
 
-  if anything_fits(laptops, @wishes()) { [] } else { offers(laptops, @wishes(), firm) }
+  if anything_fits(laptops, @wishes()) { [] } else { offers(laptops, @wishes(), @firm) }
 }
 
 // Drops a compromise that no longer suits the answers: a wish that it relaxed has changed, or it
@@ -162,7 +179,7 @@ pub fn Search.review_compromise(edit self, laptops: [Laptop]) -> Bool {
 }
 
 pub fn Search.reviewed(self, laptops: [Laptop]) -> Search {
-  claim result.answers == @answers
+  claim result.answers == @answers and result.firm == @firm
   claim if @is_settled(laptops) { identical(result, self) } else { result.agreed.is_empty() }
 
   var search = self

@@ -5,7 +5,8 @@ import ./habits { Habit }
 // A large, light laptop costs $1,349, and this buyer has agreed to pay that.
 fn stretched_budget() -> Search {
   var search = Search { answers: Answers { habits: [:commute, :large_text], budget: 1000 } }
-  search.agree_to(search.compromises(catalog, [:screen, :weight])[0])
+  for feature in [Feature.screen, :weight] { search.set_firm(feature, true) }
+  search.agree_to(search.compromises(catalog)[0])
   search
 }
 
@@ -26,7 +27,7 @@ test "a compromise is dropped once it isn't needed, or isn't enough" {
 test "a compromise is dropped as soon as a smaller one would do" {
   habits: List<Habit> = [:tabs, :video_editing, :some_photos, :commute, :full_day]
   var search = Search { answers: Answers { habits, budget: 1600 } }
-  search.agree_to(search.compromises(catalog, [])[3])
+  search.agree_to(search.compromises(catalog)[3])
   expect search.agreed.get(:memory) == Concession { wished: 20, accepted: 16 }
 
   // The Dart 14 costs $1,749 with 32 GB.
@@ -45,7 +46,7 @@ test "agreeing to stretch one budget isn't agreeing to stretch a smaller one" {
 
 test "no answers lead to a dead end" (answers: Answers) {
   search = Search { answers }
-  expect search.recommendations(catalog).is_empty() != search.compromises(catalog, []).is_empty()
+  expect search.recommendations(catalog).is_empty() != search.compromises(catalog).is_empty()
 }
 
 fn raised_memory(habits: List<Habit>) -> Search {
@@ -66,8 +67,11 @@ test "a concession that asks for more than its wish rules out no laptop" {
 // The claims only cover calls that return, so this looks for one that doesn't.
 test "any part of the catalog has a way out of any saved search" (saved: Search, stock: [u8; 3]) {
   laptops = stock.map(it => catalog[Int(it) % catalog.size])
-  search = saved.reviewed(laptops)
-  offered = search.compromises(laptops, [])
+  _ = saved.compromises(laptops)
+
+  // The way out may be to untick the firm wishes.
+  search = Search { ..saved.reviewed(laptops), firm: [] }
+  offered = search.compromises(laptops)
   expect search.recommendations(laptops).is_empty() != offered.is_empty()
   expect search.clashes(laptops).is_empty() == offered.is_empty()
   for offer in offered {

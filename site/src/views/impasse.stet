@@ -48,8 +48,7 @@ view Clash(wishes: Needs) {
 }
 
 view Choices() {
-  var firm: List<Feature> = []
-  live offers = state.compromises(@firm)
+  live offers = state.compromises()
 
   <h2 class="ask">"Which could you live with?"</h2>
   <div class="row" role="group" aria-label="Wishes that can't give">
@@ -58,8 +57,8 @@ view Choices() {
       <label class="pill">
         <input
           type="checkbox"
-          checked={@firm.has(feature)}
-          on.change={if checked { @firm.push(feature) } else { @firm.retain(it => it != feature) }}
+          checked={state.firm.has(feature)}
+          on.change={state.set_firm(feature, checked)}
         />
         {describe(feature, limit)}
       </label>
