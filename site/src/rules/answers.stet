@@ -17,6 +17,15 @@ pub fn Answers.choose(edit self, habit: Habit) {
       == (other == habit or (old @habits.has(other) and not habit.rules_out(other)))
   }
 
+  // An answer to one question never costs the buyer their answer to another.
+  claim every other in old @habits {
+    if other.topic != habit.topic or habit.topic.allows_several { @habits.has(other) }
+  }
+
+  claim every other in @habits {
+    if other.topic == habit.topic and not habit.topic.allows_several { other == habit }
+  }
+
   claim self == Answers { ..old self, habits: @habits }
 
   @habits = @habits.filter(it => it != habit and not habit.rules_out(it)) + [habit]

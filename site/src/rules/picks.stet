@@ -22,6 +22,19 @@ pub fn recommend(laptops: [Laptop], needs: Needs) -> List<Pick> {
     }
   }
 
+  // Each badge means what it says, whatever the table of merits has for its feature.
+  claim every pick in result {
+    every rival in matches(laptops, needs) {
+      every merit in pick.merits {
+        match merit {
+          :cheapest => pick.build.price() <= rival.price()
+          :lightest => pick.build.amount(:weight) <= rival.amount(:weight)
+          :longest_lasting => pick.build.amount(:battery) >= rival.amount(:battery)
+        }
+      }
+    }
+  }
+
   // The cheapest comes first, every merit's winner is there, and no laptop is there twice.
   claim if result.first() is some(first) { first.merits.has(:cheapest) }
   claim if laptops.all_distinct(it => it.name) and not result.is_empty() {

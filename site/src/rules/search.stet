@@ -9,7 +9,7 @@ import ./features { Feature, Needs }
 import ./laptops { Laptop }
 import ./picks { Merit, Pick, recommend }
 import ./receipts { Line, is_in_proportion, is_traced, itemize }
-import ./wishes { needs_from }
+import ./wishes { needs_from, wish_for }
 
 pub type Search {
   pub answers: Answers = Answers {},
@@ -54,7 +54,12 @@ pub fn Search.set_firm(edit self, feature: Feature, is_firm: Bool) {
   if is_firm { @firm.push(feature) }
 }
 
-pub fn Search.wishes(self) -> Needs { needs_from(@answers) }
+pub fn Search.wishes(self) -> Needs {
+  // The claims below judge by these wishes, so they have to be all that the answers call for.
+  claim every feature: Feature { result.get(feature) == wish_for(@answers, feature)?.limit }
+
+  needs_from(@answers)
+}
 
 pub fn Search.needs(self) -> Needs { relax(@wishes(), @agreed) }
 
@@ -69,6 +74,13 @@ pub fn Search.recommendations(self, laptops: [Laptop]) -> List<Recommendation> {
 
   claim every shown in result { @is_priced_fairly(shown) }
   claim every shown in result { @is_not_oversold(shown.build) }
+
+  // Nobody is shown a price above both their budget and any figure that they agreed to.
+  claim every shown in result {
+    if @answers.budget is some(budget) and shown.price > budget {
+      @agreed.get(:price) is some(given) and shown.price <= given.accepted
+    }
+  }
 
   recommend(laptops, @needs()).map(pick => @present(pick))
 }
