@@ -138,3 +138,12 @@ test "every screen fits a phone, even for a buyer who asks for everything" {
   tab.click(css(".offer:last-child button"))
   expect tab.bounding_box(css("h1")).y > 0.0 and not tab.overflows_horizontally(css("html"))
 }
+
+test "on a phone, a notice doesn't cover the way to the next question" {
+  tab = open_tab("/")
+  tab.resize(each(360, 600), 740)
+  tab.click("Video calls")
+  tab.click("Start over")
+  wait(1s)
+  expect not tab.bounding_box(css("[data-kind]")).overlaps(tab.bounding_box(css(".onward")))
+}
