@@ -81,3 +81,8 @@ ul { padding: 0; list-style: none }
 .series-5 { --series: var(--chart-6) }
 .series-6 { --series: var(--chart-7) }
 .series-7 { --series: var(--chart-8) }
+
+/* On a phone, notices stay clear of the Back and Next that stick to the bottom. */
+@media (width < 40rem) {
+  .toasts { --toasts-inset: auto 1rem 5rem auto }
+}

@@ -145,5 +145,5 @@ test "on a phone, a notice doesn't cover the way to the next question" {
   tab.click("Video calls")
   tab.click("Start over")
   wait(1s)
-  expect not tab.bounding_box(css("[data-kind]")).overlaps(tab.bounding_box(css(".onward")))
+  expect not tab.bounding_box(css(".toast")).overlaps(tab.bounding_box(css(".onward")))
 }
