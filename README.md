@@ -11,6 +11,14 @@ It's written in Stet, whose pages are experimental. It needs Node 22.15 or later
     stet test           # runs the tests, a few of which need Chromium
     stet release        # writes it to site/dist, to be served at the top of a site
 
+## Open questions for the owner
+
+1. **Should a compromise cover an answer that's given later?** Today it does, if the figure is the same. The filmmaker settles for built-in graphics, adds "Online with friends", and is recommended built-in graphics without being asked again. It could be set aside whenever its wish gains a reason.
+2. **Is any compromise too large to offer?** Today none is. A buyer with 3D design, video editing and blockbusters who's firm on $350 is offered 8 GB of memory for 32, and told only that it "will slow down". Each habit could have a floor, at the cost of more dead ends.
+3. **Should an example replace the buyer's answers at all?** Today it does, so theirs are lost if they reload, or agree to the example's compromise, before pressing Undo. An example could be a separate search that's never saved.
+4. **Should a compromise that's set aside have an Undo?** Today, nudging the budget and putting it back loses "Spend $1,349", which has to be chosen again.
+5. **Should a saved search that can't be read be salvaged?** Today, one unknown answer gives a fresh start, with no notice. That takes a hand edit, or a rollback past a new answer.
+
 ## What's proved
 
 These hold for any answers, any saved compromise and any catalog, for calls that return. The files are in site/src/rules/.
@@ -18,6 +26,7 @@ These hold for any answers, any saved compromise and any catalog, for calls that
 | Rule | Where |
 |-|-|
 | The needs cover every answer, all that's stored, and the programs that are open together. None is higher than that, and there's none on a feature that no answer asks about. | wishes.stet, answers.stet |
+| Choosing an answer keeps those to other questions, and is then the only answer to a question that takes one. | answers.stet |
 | A recommendation meets every need, unless the buyer agreed to relax that very need, and then it meets what they agreed to. | search.stet |
 | The price is exactly the base price plus the listed upgrades. | search.stet |
 | An upgrade is only added if the base model falls short of what the answers call for, and it's the smallest that will do. No compromise can raise a need. | search.stet, compromises.stet |
@@ -28,21 +37,23 @@ These hold for any answers, any saved compromise and any catalog, for calls that
 | No laptop meets all the wishes in a clash, but one would if any of them were left out. Every clash is found, so a buyer who's recommended nothing has one to see, unless the catalog is empty. | clashes.stet, search.stet |
 | That buyer is also offered a compromise, unless no laptop meets the wishes that are marked as firm. | search.stet |
 | Each offer brings back at least one laptop, leaves the firm wishes alone, and only loosens the others. It gives up no more than it has to: take back any of one concession, and nothing fits. | search.stet, compromises.stet |
-| A new search has no compromise, and only agreeing puts one in place. Any other change to a search keeps it whole or clears it. | search.stet |
+| A new search has no compromise, and agreeing is the only edit that puts one in place. Any other keeps it whole or clears it. Only ticking or unticking edits which wishes are firm. | search.stet |
 | A review sets a compromise aside exactly when it doesn't loosen today's wishes, isn't enough, or gives up more than it has to. The answers stay. | search.stet |
 
 The compiler also checks that nothing on the page but an offer's card can agree to a compromise (site/src/app.stet). A laptop's type rules out a larger upgrade that costs or weighs less than a smaller one of the same part.
 
 ## Where the proofs stop
 
-- They take the tables as given: what each habit demands, what each laptop has, and the two lookups that read them (`Habit.demand` and `Specs.amount`).
+- They take the tables as given: which question each habit answers and what it demands, what the system takes, what each laptop has, and the two lookups that read them (`Habit.demand` and `Specs.amount`).
 - They can't tell who wrote a saved search. Its answers are taken at their word, and a compromise that passes the review counts as the buyer's choice.
+- They cover edits to a search, and not putting another in its place, as loading and Undo do.
 - They don't rule out a panic. Any overflow or index that isn't proved safe is checked at run time.
 
 ## What's only tested
 
 - That the page reviews the compromise after each change of answers, as it loads, and when another tab saves.
-- That an offer's button agrees to the offer on its card, and that Undo brings back the search that it replaced.
+- That it keeps a saved search to one answer for each question that takes one.
+- That an offer's button agrees to the offer on its card and leads to the laptops shown there, and that Undo brings back the buyer's own search.
 - Which clashes and compromises are shown when there are too many, which laptops fill the spare places, and the order of them all, apart from the cheapest laptop.
 - That this catalog's names all differ, that the two lookups read their tables rightly, and that no saved search causes a panic.
 - Everything that's drawn, along with saving, two tabs at once, and fitting a phone.
