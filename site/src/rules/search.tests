@@ -49,6 +49,14 @@ test "no answers lead to a dead end" (answers: Answers) {
   expect search.recommendations(catalog).is_empty() != search.compromises(catalog).is_empty()
 }
 
+test "a buyer who has agreed to a compromise has laptops, and the same offers to go back to" {
+  var search = Search(Answers { habits: [:sketching] })
+  penless = catalog[..3]
+  offered = search.compromises(penless)
+  search.agree_to(offered[0])
+  expect search.recommendations(penless).size == 3 and search.compromises(penless) == offered
+}
+
 fn raised_memory(habits: List<Habit>) -> Search {
   agreed = Map.of([Feature.memory], it => (it, Concession { wished: 8, accepted: 64 }))
   Search { answers: Answers { habits }, agreed }
@@ -72,7 +80,9 @@ test "any part of the catalog has a way out of any saved search" (saved: Search,
   // The way out may be to untick the firm wishes.
   search = Search { ..saved.reviewed(laptops), firm: [] }
   offered = search.compromises(laptops)
-  expect search.recommendations(laptops).is_empty() != offered.is_empty()
+  has_agreed = not search.agreed.is_empty()
+  expect (search.recommendations(laptops).size > 0) == (offered.is_empty() or has_agreed)
+  expect not (has_agreed and offered.is_empty())
   expect search.clashes(laptops).is_empty() == offered.is_empty()
   for offer in offered {
     var agreeing = copy search
