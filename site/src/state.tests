@@ -56,6 +56,15 @@ test "an offer in a tab that missed a change of answers isn't applied to the new
   expect tab.stored(:local, "search") == richer
 }
 
+test "an offer isn't stretched over an answer that its tab missed, though the wish is the same" {
+  tab = open_saved(:last_visit, `{"habits":["modeling"],"budget":1100}`, "")
+  theirs = saved_text(`{"habits":["modeling","data"],"run_alone":[],"budget":1100}`, "")
+  tab.store(:local, "search", theirs, is_heard: false)
+  tab.click("I can live with this: Settle for a capable processor")
+  expect tab.texts(css("h1")) == ["No laptop does all of that"] and tab.is_visible(set_aside)
+  expect tab.stored(:local, "search") == theirs
+}
+
 test "an unsuitable compromise is set aside even if the browser won't save" {
   tab = open_blank_tab()
   tab.store(:local, "search", saved_text(big_light_and_cheap, spending(2000)))

@@ -1,4 +1,4 @@
-import test_tabs { css, open_tab, role }
+import test_tabs { BrowserTab, css, open_tab, role }
 import ../rules/answers { Answers }
 import ./visits { open_with }
 
@@ -115,4 +115,61 @@ test "a buyer who won't budge on the budget, and chooses differently, isn't aske
   tab.click("I can live with this: Carry 5.4 lb")
   tab.click("Choose differently")
   expect tab.is_checked("$1,000 or less") and not tab.is_visible(spend_more)
+}
+
+const built_in = "I can live with this: Settle for built-in graphics"
+
+fn answer(tab: BrowserTab, step: Str, label: Str) {
+  tab.click(role(:link, step))
+  tab.click(label)
+  tab.click(role(:link, "Results"))
+}
+
+fn recommended(tab: BrowserTab) -> List<Text> { tab.texts(css("article h2, article .price")) }
+
+fn filmmaker_with_built_in_graphics() -> BrowserTab {
+  tab = open_tab("/")
+  tab.click("A filmmaker who wants it all")
+  tab.click(built_in)
+  tab
+}
+
+fn designer_with_a_capable_processor() -> BrowserTab {
+  tab = open_with("results", Answers { habits: [:modeling], budget: 1100 })
+  tab.click("I can live with this: Settle for a capable processor")
+  tab
+}
+
+test "a compromise that lets down a new answer is set aside, until it's agreed to again" {
+  tab = filmmaker_with_built_in_graphics()
+  answer(tab, "Games", "Online with friends")
+  expect tab.texts(css("h1")) == ["No laptop does all of that"] and tab.is_visible(set_aside)
+  tab.click(built_in)
+  expect recommended(tab) == ["Oakum Tinker 14", "$1,419"]
+  tab.reload()
+  expect recommended(tab) == ["Oakum Tinker 14", "$1,419"]
+  answer(tab, "Games", "Not on this laptop")
+  expect recommended(tab) == ["Oakum Tinker 14", "$1,329"] and not tab.is_visible(set_aside)
+
+  // An answer that was dropped is new again.
+  answer(tab, "Games", "Online with friends")
+  expect recommended(tab).is_empty() and tab.is_visible(set_aside)
+}
+
+test "a compromise is set aside even if the answer that it lets down asks for less than the wish" {
+  tab = designer_with_a_capable_processor()
+  answer(tab, "Programs", "Crunching data")
+  expect tab.texts(css("h1")) == ["No laptop does all of that"] and tab.is_visible(set_aside)
+}
+
+test "a compromise outlasts a new answer that asks nothing of the part that it gave up" {
+  tab = filmmaker_with_built_in_graphics()
+  answer(tab, "Games", "Cozy and classic games")
+  expect recommended(tab) == ["Oakum Tinker 14", "$1,419"] and not tab.is_visible(set_aside)
+}
+
+test "a compromise outlasts a new answer that it's just enough for" {
+  tab = designer_with_a_capable_processor()
+  answer(tab, "Programs", "Programming")
+  expect recommended(tab) == ["Cinder Spark 15", "$1,019"] and not tab.is_visible(set_aside)
 }
