@@ -20,7 +20,7 @@ live saved = storage.slot(
 
 fn read_search(text: Str) -> Search? {
   var search = try json.try_decode<Search>(text)
-  search.answers.drop_superseded()
+  search.drop_superseded()
   search
 }
 
@@ -51,7 +51,8 @@ pub fn recommendations_with(compromise: Compromise) -> List<Recommendation> {
 
 pub fn agree_to(compromise: Compromise) {
   withdraw_undo()
-  @saved.change(it => it.agree_to(compromise))
+  seen = copy @answers
+  @saved.change(it => it.agree_to(compromise, seen))
 }
 
 pub fn withdraw_compromise() {
@@ -77,8 +78,9 @@ pub fn set_budget(budget: u16?) { revise(it => it.budget = budget) }
 fn revise(change: pure fn(edit Answers)) {
   withdraw_undo()
   was_dropped = @saved.change(search => {
-    change(edit search.answers)
-    search.review_compromise(catalog)
+    var revised = copy search.answers
+    change(edit revised)
+    search.revise(revised, catalog)
   })
 
   if was_dropped {

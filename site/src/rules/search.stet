@@ -6,19 +6,26 @@ import ./builds { Build, anything_fits, is_needed }
 import ./clashes { find_clashes }
 import ./compromises { Compromise, is_fair, meets_firm, offers, relax, spares, suits }
 import ./features { Feature, Needs }
+import ./habits { Habit }
 import ./laptops { Laptop }
 import ./picks { Merit, Pick, recommend }
 import ./receipts { Line, is_in_proportion, is_traced, itemize }
-import ./wishes { needs_from, wish_for }
+import ./wishes { is_enough, needs_from, wish_for }
 
 pub type Search {
-  pub answers: Answers = Answers {},
+  pub readonly answers: Answers = Answers {},
   pub readonly agreed: Compromise = Map(),
   pub readonly firm: List<Feature> = [],
 }
   // Only `agree_to` puts a compromise in place. Anything else keeps it whole, or clears it.
   claim every method except [agree_to] { identical(@agreed, old @agreed) or @agreed.is_empty() }
   claim every method except [set_firm] { @firm == old @firm }
+  // An answer only comes to be let down by the buyer's agreeing to it.
+  claim every method except [agree_to] {
+    every habit: Habit {
+      if @lets_down(habit) { (old self).lets_down(habit) }
+    }
+  }
 
 pub Search is Json
 
@@ -31,8 +38,29 @@ pub fn Search.new(answers: Answers) -> Search {
   Search { answers }
 }
 
-pub fn Search.agree_to(edit self, chosen: Compromise) {
+// The buyer has given this answer, and has accepted a figure that isn't enough for it by itself.
+spec fn Search.lets_down(self, habit: Habit) -> Bool {
+  @answers.habits.has(habit) and any feature, given in @agreed {
+    habit.demand(feature) > 0 and not is_enough(given.accepted, habit, feature)
+  }
+}
+
+// Returns true if the change of answers set the compromise aside.
+pub fn Search.revise(edit self, revised: Answers, laptops: [Laptop]) -> Bool {
+  claim @answers == revised
+
+  @answers = revised
+  @review_compromise(laptops)
+}
+
+pub fn Search.drop_superseded(edit self) { @answers.drop_superseded() }
+
+// `seen` are the answers that the offer was shown for, which another tab may since have changed.
+pub fn Search.agree_to(edit self, chosen: Compromise, seen: Answers) {
   claim identical(@agreed, chosen) and @answers == old @answers
+  claim every habit: Habit {
+    if @lets_down(habit) { seen.habits.has(habit) }
+  }
 
   @agreed = chosen
 }
@@ -75,6 +103,9 @@ pub fn Search.recommendations(self, laptops: [Laptop]) -> List<Recommendation> {
   claim every shown in result { @is_priced_fairly(shown) }
   claim every shown in result { @is_not_oversold(shown.build) }
 
+  // A laptop is enough for each answer by itself, apart from those that the compromise lets down.
+  claim every shown in result { @is_served_by(shown.build) }
+
   // Nobody is shown a price above both their budget and any figure that they agreed to.
   claim every shown in result {
     if @answers.budget is some(budget) and shown.price > budget {
@@ -95,6 +126,7 @@ fn Search.present(self, pick: Pick) -> Recommendation {
   claim @is_honored_by(result.build)
     and @is_not_oversold(result.build)
     and @is_priced_fairly(result)
+  claim @is_served_by(result.build)
 
   Recommendation {
     build: pick.build,
@@ -112,6 +144,16 @@ spec fn Search.is_honored_by(self, build: Build) -> Bool {
       or (@agreed.get(feature) is some(given)
         and given.wished == wished
         and feature.is_met(build.amount(feature), given.accepted))
+  }
+}
+
+spec fn Search.is_served_by(self, build: Build) -> Bool {
+  every habit in @answers.habits {
+    @lets_down(habit) or every feature: Feature {
+      if feature != :price and habit.demand(feature) > 0 {
+        is_enough(build.amount(feature), habit, feature)
+      }
+    }
   }
 }
 

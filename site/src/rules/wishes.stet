@@ -68,7 +68,7 @@ pub fn wish_for(answers: Answers, feature: Feature) -> Wish? {
   if together.limit >= alone.limit { together } else { alone }
 }
 
-spec fn is_enough(amount: Int, habit: Habit, feature: Feature) -> Bool {
+pub spec fn is_enough(amount: Int, habit: Habit, feature: Feature) -> Bool {
   feature.is_met(amount, Int(habit.demand(feature)) + system_share(feature))
 }
 
