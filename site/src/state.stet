@@ -11,6 +11,8 @@ import ./rules/habits { Habit }
 import ./rules/search { Recommendation, Search }
 import ./rules/wishes { wish_for }
 
+const unsuitable_notice = "Your compromise no longer suits your answers, so we've set it aside."
+
 live saved = storage.slot(
   "search",
   Search(Answers {}),
@@ -52,7 +54,7 @@ pub fn recommendations_with(compromise: Compromise) -> List<Recommendation> {
 pub fn agree_to(compromise: Compromise) {
   withdraw_undo()
   seen = copy @answers
-  @saved.change(it => it.agree_to(compromise, seen))
+  if not @saved.change(it => it.agree_to(compromise, seen)) { toasts.show(unsuitable_notice) }
 }
 
 pub fn withdraw_compromise() {
@@ -92,9 +94,7 @@ fn revise(change: pure fn(edit Answers)) {
 task forget_unsuitable_compromise {
   run while @saved.value.agreed != @agreed
 
-  if @saved.change(it => it.review_compromise(catalog)) {
-    toasts.show("Your compromise no longer suits your answers, so we've set it aside.")
-  }
+  if @saved.change(it => it.review_compromise(catalog)) { toasts.show(unsuitable_notice) }
 }
 
 // The buyer's own search, for as long as Undo is on offer.

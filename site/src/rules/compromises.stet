@@ -3,6 +3,7 @@ import json { Json }
 import ./builds { Build, anything_fits, on_sale, tailor }
 import ./completeness { tailoring_is_best }
 import ./features { Feature, Needs, including, is_no_stricter }
+import ./habits { Habit, system_share }
 import ./laptops { Laptop }
 
 part proofs/compromises
@@ -13,6 +14,12 @@ pub data Concession { wished: Int, accepted: Int }
 pub Concession is Json
 
 fn Concession.loosens(self, feature: Feature) -> Bool { not feature.is_met(@accepted, @wished) }
+
+// The habit, by itself, needs more than the figure that's accepted (or less, for weight).
+pub fn Concession.lets_down(self, feature: Feature, habit: Habit) -> Bool {
+  demand = Int(habit.demand(feature))
+  demand > 0 and not feature.is_met(@accepted, demand + system_share(feature))
+}
 
 pub type Compromise = Map<Feature, Concession>
 

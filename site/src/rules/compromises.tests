@@ -1,5 +1,7 @@
+import ./answers { Answers }
 import ./catalog { catalog }
 import ./samples { likely_needs, needs_of }
+import ./wishes { needs_from }
 
 fn summary(limits: [(Feature, Int)], firm: [Feature] = []) -> List<Text> {
   offers(catalog, needs_of(limits), firm).map(offer => {
@@ -60,4 +62,15 @@ test "no offer asks for more than it has to" (seeds: List<(Feature, u8)>) {
 
 test "an offer asks for no more than it has to, even if the wish dwarfs every laptop" {
   expect summary([(:storage, 1_000_000_000)]) == ["storage 4000"]
+}
+
+test "a concession lets a habit down as soon as it misses what the habit needs by itself" {
+  habit = each(Habit.all)
+  alone = needs_from(Answers { habits: [habit] })
+  for feature in Feature.all {
+    wished = alone.get(feature) else 1
+    short = if feature.is_less_better { wished + 1 } else { wished - 1 }
+    expect not Concession { wished, accepted: wished }.lets_down(feature, habit)
+    expect Concession { wished, accepted: short }.lets_down(feature, habit) == alone.has(feature)
+  }
 }

@@ -45,24 +45,45 @@ spec fn Search.lets_down(self, habit: Habit) -> Bool {
   }
 }
 
-// Returns true if the change of answers set the compromise aside.
-pub fn Search.revise(edit self, revised: Answers, laptops: [Laptop]) -> Bool {
-  claim @answers == revised
+spec fn Search.lets_down_only(self, known: Answers) -> Bool {
+  every habit: Habit {
+    if @lets_down(habit) { known.habits.has(habit) }
+  }
+}
 
-  @answers = revised
-  @review_compromise(laptops)
+// Changes the answers. Sets the compromise aside, and returns true, if it lets down a new answer or
+// no longer passes the review.
+pub fn Search.revise(edit self, revised: Answers, laptops: [Laptop]) -> Bool {
+  spec kept = Search { ..old self, answers: revised }
+  claim result == not (kept.lets_down_only(old @answers) and kept.is_settled(laptops))
+  claim if result { @agreed.is_empty() and @answers == revised } else { identical(self, kept) }
+
+  earlier = replace(edit @answers, revised)
+  if not @is_stretched_since(earlier) { return @review_compromise(laptops) }
+  @withdraw_compromise()
+  true
 }
 
 pub fn Search.drop_superseded(edit self) { @answers.drop_superseded() }
 
 // `seen` are the answers that the offer was shown for, which another tab may since have changed.
-pub fn Search.agree_to(edit self, chosen: Compromise, seen: Answers) {
-  claim identical(@agreed, chosen) and @answers == old @answers
-  claim every habit: Habit {
-    if @lets_down(habit) { seen.habits.has(habit) }
-  }
+// If it lets down any other, this leaves no compromise, and returns false.
+pub fn Search.agree_to(edit self, chosen: Compromise, seen: Answers) -> Bool {
+  claim result == Search { ..old self, agreed: chosen }.lets_down_only(seen)
+  claim if result { identical(@agreed, chosen) } else { @agreed.is_empty() }
+  claim @answers == old @answers and @lets_down_only(seen)
 
   @agreed = chosen
+  if not @is_stretched_since(seen) { return true }
+  @withdraw_compromise()
+  false
+}
+
+fn Search.is_stretched_since(self, earlier: Answers) -> Bool {
+  @answers.habits.any(habit => {
+    not earlier.habits.has(habit)
+      and @agreed.any((feature, given) => given.lets_down(feature, habit))
+  })
 }
 
 pub fn Search.withdraw_compromise(edit self) {

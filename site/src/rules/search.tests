@@ -6,7 +6,7 @@ import ./habits { Habit }
 fn stretched_budget() -> Search {
   var search = Search { answers: Answers { habits: [:commute, :large_text], budget: 1000 } }
   for feature in [Feature.screen, :weight] { search.set_firm(feature, true) }
-  search.agree_to(search.compromises(catalog)[0], copy search.answers)
+  expect search.agree_to(search.compromises(catalog)[0], copy search.answers)
   search
 }
 
@@ -27,7 +27,7 @@ test "a compromise is dropped once it isn't needed, or isn't enough" {
 test "a compromise is dropped as soon as a smaller one would do" {
   habits: List<Habit> = [:tabs, :video_editing, :some_photos, :commute, :full_day]
   var search = Search { answers: Answers { habits, budget: 1600 } }
-  search.agree_to(search.compromises(catalog)[3], copy search.answers)
+  expect search.agree_to(search.compromises(catalog)[3], copy search.answers)
   expect search.agreed.get(:memory) == Concession { wished: 20, accepted: 16 }
 
   // The Dart 14 costs $1,749 with 32 GB.
@@ -53,7 +53,7 @@ test "a buyer who has agreed to a compromise has laptops, and the same offers to
   var search = Search(Answers { habits: [:sketching] })
   penless = catalog[..3]
   offered = search.compromises(penless)
-  search.agree_to(offered[0], copy search.answers)
+  expect search.agree_to(offered[0], copy search.answers)
   expect search.recommendations(penless).size == 3 and search.compromises(penless) == offered
 }
 
@@ -86,7 +86,7 @@ test "any part of the catalog has a way out of any saved search" (saved: Search,
   expect search.clashes(laptops).is_empty() == offered.is_empty()
   for offer in offered {
     var agreeing = copy search
-    agreeing.agree_to(offer, search.answers)
+    expect agreeing.agree_to(offer, search.answers)
     expect not agreeing.review_compromise(laptops)
     expect not agreeing.recommendations(laptops).is_empty()
   }
