@@ -1,3 +1,10 @@
+import test_tabs { BrowserTab, css, open_blank_tab, role }
+import ../rules/answers { Answers }
+import ../rules/habits { Habit }
+import ./visits { open_with }
+
+with test_tabs
+
 fn terms(feature: Feature, wished: Int, accepted: Int) -> Text {
   asked = request(feature, measure(feature, accepted))
   "{asked}. {consequence(feature, Concession { wished, accepted })}"
@@ -9,3 +16,69 @@ expect terms(:memory, 21, 16).contains("16 GB of memory. That's 5 GB short of 21
 expect terms(:storage, 1260, 1000).contains("1 TB of storage. The other 260 GB would")
 expect terms(:battery, 11, 8).starts_with("Plug in after 8 hours. You wanted 11 hours,")
 expect terms(:screen, 16, 14).contains("a 14-inch screen. There's less room than on the 16-inch")
+
+fn open_firm_on_350(habits: List<Habit>) -> BrowserTab {
+  tab = open_with("results", Answers { habits, budget: 350 })
+  tab.click("$350 or less")
+  tab
+}
+
+test "an offer names the answers that it lets down, in the order of the questions" {
+  tab = open_firm_on_350([:modeling, :big_games, :video_editing])
+  all_three = "video editing, 3D design, and blockbuster games"
+  said: List<Text> = [
+    "A top-tier one would finish your heavy jobs sooner. It falls short for {all_three}.",
+    "You'd turn down settings that high-end graphics could handle. It falls short for {all_three}.",
+    "That's 24 GB short of 32 GB. It's too little for {all_three}, even with nothing else open.",
+    "The other 932 GB would go on an external drive, or in the cloud.",
+  ]
+
+  expect tab.texts(css(".returning")) == ["Penny Sprout 12 $329"]
+  expect tab.texts(css(".offer .terms p")) == said
+  tab.click(css(".offer button"))
+  expect tab.texts(css(".agreement .terms p")) == said
+}
+
+test "memory that's just enough for a program by itself doesn't let it down" {
+  tab = open_with("results", Answers { habits: [:tabs, :coding], budget: 550 })
+  expect tab.is_visible(
+    "That's 6 GB short of 14 GB. It's too little for programming, even with nothing else open."
+  )
+}
+
+test "memory that lets no answer down only slows the busiest hour" {
+  tab = open_firm_on_350([:tabs, :calls])
+  expect tab.texts(css(".terms p"))
+    == ["That's 1 GB short of 9 GB, so it will slow down when you're busiest."]
+}
+
+test "a processor that's enough for a later answer doesn't name it" {
+  said = "A top-tier one would finish your heavy jobs sooner. It falls short for 3D design."
+  tab = open_with("results", Answers { habits: [:modeling], budget: 1100 })
+  expect tab.is_visible(said)
+  tab.click("I can live with this: Settle for a capable processor")
+  tab.click(role(:link, "Programs"))
+  tab.click("Programming")
+  tab.back()
+  expect tab.texts(css(".agreement .terms p")) == [said]
+}
+
+test "a search that was saved earlier keeps its compromise, which names today's answers" {
+  tab = open_blank_tab()
+  habits = `["tabs","video_editing","some_photos","commute","full_day","online_games"]`
+  rest =
+    `"run_alone":[],"budget":1600},"agreed":[["graphics",{"wished":2,"accepted":1}]],"firm":[]}`
+  tab.store(:local, "search", "\{\"answers\":\{\"habits\":{habits},{rest}")
+  tab.visit("/?step=results")
+  expect tab.texts(css("article h2, .price")) == ["Oakum Tinker 14", "$1,419"]
+
+  said = "You'd turn down settings that dedicated graphics could handle. It falls short for"
+  expect tab.texts(css(".agreement .terms p")) == ["{said} video editing and online games."]
+  tab.click("Choose differently")
+  expect tab.texts(css(".offer .terms p")).has("{said} video editing and online games.")
+  tab.click("I can live with this: Settle for built-in graphics")
+  tab.click(role(:link, "Games"))
+  tab.click("Not on this laptop")
+  tab.back()
+  expect tab.texts(css(".agreement .terms p")) == ["{said} video editing."]
+}
