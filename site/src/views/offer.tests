@@ -1,6 +1,10 @@
 import test_tabs { BrowserTab, css, open_blank_tab, role }
 import ../rules/answers { Answers }
+import ../rules/catalog { catalog }
 import ../rules/habits { Habit }
+import ../rules/search { Search }
+import ../rules/wishes { needs_from }
+import ../wording { listed }
 import ./visits { open_with }
 
 with test_tabs
@@ -81,4 +85,39 @@ test "a search that was saved earlier keeps its compromise, which names today's 
   tab.click("Not on this laptop")
   tab.back()
   expect tab.texts(css(".agreement .terms p")) == ["{said} video editing."]
+}
+
+type TightBudget = u16 where 300 <= it <= 1500
+
+fn needs_more_alone(habit: Habit, feature: Feature, accepted: Int) -> Bool {
+  needs_from(Answers { habits: [habit] }).get(feature) is some(needed) and needed > accepted
+}
+
+fn expect_named(said: [Text], shown: [Compromise], answers: Answers) {
+  concessions = shown.flat_map(it => it.map((feature, given) => (feature, given.accepted)))
+  expect said.size == concessions.size
+  for at, (feature, accepted) in concessions {
+    named = Habit.all.filter(it => said[at].contains(it.phrase))
+    if feature is :processor | :graphics | :memory {
+      expect named == answers.chosen().filter(it => needs_more_alone(it, feature, accepted))
+      expect said[at].contains(listed(named.map(it => Text(it.phrase))))
+    } else {
+      expect named.is_empty()
+    }
+  }
+}
+
+test "a processor, graphics or memory concession names just the answers that it lets down" (
+  habits: List<Habit>,
+  budget: TightBudget,
+) {
+  set_time_limit(120s)
+  var answers = Answers { budget }
+  for habit in habits { answers.choose(habit) }
+  offered = Search(answers).compromises(catalog)
+  tab = open_with("results", answers)
+  expect_named(tab.texts(css(".offer .terms p")), offered, answers)
+  agreed = offered.first() else return
+  tab.click(css(".offer:first-child button"))
+  expect_named(tab.texts(css(".agreement .terms p")), [agreed], answers)
 }
