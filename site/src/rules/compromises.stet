@@ -1,10 +1,12 @@
 // When nothing fits, finds a few specific ways to give a little so that something does.
 import json { Json }
+import ./answers { Answers, has_no_repeats }
 import ./builds { Build, anything_fits, on_sale, tailor }
 import ./completeness { tailoring_is_best }
 import ./features { Feature, Needs, including, is_no_stricter }
 import ./habits { Habit, system_share }
 import ./laptops { Laptop }
+import ./wishes { is_enough }
 
 part proofs/compromises
 
@@ -19,6 +21,19 @@ fn Concession.loosens(self, feature: Feature) -> Bool { not feature.is_met(@acce
 pub fn Concession.lets_down(self, feature: Feature, habit: Habit) -> Bool {
   demand = Int(habit.demand(feature))
   demand > 0 and not feature.is_met(@accepted, demand + system_share(feature))
+}
+
+// Returns them in the order of the questions.
+pub fn Concession.answers_let_down(self, feature: Feature, answers: Answers) -> List<Habit> {
+  claim has_no_repeats(result)
+  claim every habit: Habit {
+    result.has(habit)
+      == (answers.habits.has(habit)
+        and habit.demand(feature) > 0
+        and not is_enough(@accepted, habit, feature))
+  }
+
+  answers.chosen().filter(it => @lets_down(feature, it))
 }
 
 pub type Compromise = Map<Feature, Concession>

@@ -1,9 +1,10 @@
 // A compromise, as it's offered and once it's been agreed to.
 import icons { Icon }
+import ../rules/answers { Answers }
 import ../rules/compromises { Compromise, Concession }
 import ../rules/features { Feature }
 import ../state
-import ../wording { dollars, measure }
+import ../wording { because, dollars, measure }
 import ./drawings { Portrait }
 
 table request(feature: Feature, amount: Str) -> Text {
@@ -18,13 +19,20 @@ table request(feature: Feature, amount: Str) -> Text {
   :price              | _ => "Spend {amount}"
 }
 
-fn consequence(feature: Feature, given: Concession) -> Text {
+fn consequence(feature: Feature, given: Concession, answers: Answers) -> Text {
   wished = measure(feature, given.wished)
   gap = measure(feature, (given.accepted - given.wished).abs())
+  let_down = given.answers_let_down(feature, answers)
+
+  // A lesser processor or graphics always lets down an answer: the one that set the wish.
+  shortfall = "It falls short {because(let_down)}."
   match feature {
-    :processor => "A {wished.lower_ascii()} one would finish your heavy jobs sooner."
-    :graphics => "You'd turn down settings that {wished.lower_ascii()} graphics could handle."
-    :memory => "That's {gap} short of {wished}, so it will slow down when you're busiest."
+    :processor => "A {wished.lower_ascii()} one would finish your heavy jobs sooner. {shortfall}"
+    :graphics =>
+      "You'd turn down settings that {wished.lower_ascii()} graphics could handle. {shortfall}"
+    :memory if let_down.is_empty() =>
+      "That's {gap} short of {wished}, so it will slow down when you're busiest."
+    :memory => "That's {gap} short of {wished}. It's too little {because(let_down)}, even with nothing else open."
     :storage => "The other {gap} would go on an external drive, or in the cloud."
     :battery => "You wanted {wished}, so pack the charger."
     :screen => "There's less room than on the {wished} one that you wanted."
@@ -40,7 +48,7 @@ view Terms(compromise: Compromise) {
     for feature, given in compromise {
       <li>
         <h3>{request(feature, measure(feature, given.accepted))}</h3>
-        <p class="muted">{consequence(feature, given)}</p>
+        <p class="muted">{consequence(feature, given, state.answers)}</p>
       </li>
     }
   </ul>

@@ -11,7 +11,8 @@ with test_tabs
 
 fn terms(feature: Feature, wished: Int, accepted: Int) -> Text {
   asked = request(feature, measure(feature, accepted))
-  "{asked}. {consequence(feature, Concession { wished, accepted })}"
+  gamer = Answers { habits: [:big_games] }
+  "{asked}. {consequence(feature, Concession { wished, accepted }, gamer)}"
 }
 
 expect terms(:processor, 3, 2).starts_with("Settle for a capable processor. A fast one would")
@@ -48,6 +49,13 @@ test "memory that's just enough for a program by itself doesn't let it down" {
   expect tab.is_visible(
     "That's 6 GB short of 14 GB. It's too little for programming, even with nothing else open."
   )
+}
+
+test "a buyer's only answer is named by each concession that lets it down" {
+  tab = open_with("results", Answers { habits: [:coding], budget: 300 })
+  said = tab.texts(css(".terms p"))
+  expect said.any(it => it.ends_with("sooner. It falls short for programming."))
+  expect said.any(it => it.contains("short of 10 GB. It's too little for programming,"))
 }
 
 test "memory that lets no answer down only slows the busiest hour" {
