@@ -98,13 +98,16 @@ test "an example doesn't inherit a compromise, even one that would suit it" {
   expect tab.texts(css("h1")) == ["No laptop does all of that"]
 }
 
-test "Undo is withdrawn once it would erase a new compromise" {
+test "a buyer who tries an example's compromises can still get their own answers back" {
   tab = open_tab("/")
   tab.click("Programming")
   tab.click("A filmmaker who wants it all")
-  expect tab.is_visible("Undo")
   tab.click("I can live with this: Settle for built-in graphics")
-  expect not tab.is_visible("Undo")
+  expect tab.is_visible("Undo")
+  tab.click("Choose differently")
+  tab.click(css(".offer:nth-child(2) button"))
+  tab.click("Undo")
+  expect tab.stored(:local, "search") == saved_text(`{"habits":["coding"],"run_alone":[]}`, "")
 }
 
 test "of two saved answers to one question, only the later is paid for" {
