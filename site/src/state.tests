@@ -232,3 +232,69 @@ test "firm wishes go with their search, and come back with it" {
   tab.click("Undo")
   expect tab.is_checked("$1,000 or less") and not tab.is_checked("3.5 lb or less")
 }
+
+// All that a buyer can do to an example without changing its answers.
+type Trial = agree_or_take_back | tick | shop_again | start_over
+
+fn try_out(tab: BrowserTab, trial: Trial) {
+  tab.click(role(:link, if trial == :shop_again { "Programs" } else { "Results" }))
+  control = match trial {
+    :agree_or_take_back => css(".offer:first-child button, .agreement button")
+    :tick => css(".pill:last-child input")
+    :shop_again => css("button", text: "A filmmaker who wants it all")
+    :start_over => css(".masthead button:not([disabled])")
+  }
+
+  if tab.count(control) > 0 { tab.click(control) }
+}
+
+test "however a buyer tries out an example, Undo brings back their answers, compromise and ticks" {
+  set_time_limit(120s)
+  tab = open_saved(:last_visit, big_light_and_cheap, "")
+  tab.click("$1,000 or less")
+  tab.click("I can live with this: Carry 5.4 lb")
+  own = tab.stored(:local, "search")
+  for trial in [Trial.shop_again, each(Trial.all), each(Trial.all), each(Trial.all)] {
+    try_out(tab, trial)
+    expect tab.is_visible("Undo")
+  }
+
+  tab.click("Undo")
+  expect tab.stored(:local, "search") == own
+}
+
+test "trying out an example doesn't let Undo erase a save that this tab missed" {
+  tab = open_tab("/")
+  tab.click("3D design")
+  try_out(tab, :shop_again)
+  (has_agreed, trial) =
+    each((false, Trial.tick), (false, Trial.agree_or_take_back), (true, Trial.agree_or_take_back))
+  if has_agreed { try_out(tab, :agree_or_take_back) }
+  tab.store(:local, "search", saved_text(`{"habits":["coding"]}`, ""), is_heard: false)
+  try_out(tab, trial)
+  expect not tab.is_visible("Undo") and (tab.stored(:local, "search") else "").contains("coding")
+}
+
+type Ending = new_answer | new_budget | reload | save_elsewhere
+
+test "after an example's compromise, Undo still ends with a new answer, a reload or another's save" {
+  tab = open_tab("/")
+  tab.click("3D design")
+  try_out(tab, :shop_again)
+  try_out(tab, :agree_or_take_back)
+  expect tab.is_visible("Undo")
+  match each(Ending.all) {
+    :new_answer => {
+      tab.click(role(:link, "Programs"))
+      tab.click("Video calls")
+    }
+    :new_budget => {
+      tab.click(role(:link, "Budget"))
+      tab.type("Most you'd spend", "1650")
+    }
+    :reload => tab.reload()
+    :save_elsewhere => open_tab("/?step=results").click("Choose differently")
+  }
+
+  expect not tab.is_visible("Undo")
+}
