@@ -13,7 +13,6 @@ It's written in Stet, whose pages are experimental. It needs Node 22.15 or later
 
 ## Open questions for the owner
 
-3. **Should an example replace the buyer's answers at all?** Today it does, so theirs are lost if they reload, or agree to the example's compromise, before pressing Undo. An example could be a separate search that's never saved.
 4. **Should a compromise that's set aside have an Undo?** Today, nudging the budget and putting it back loses "Spend $1,349", which has to be chosen again.
 5. **Should a saved search that can't be read be salvaged?** Today, one unknown answer gives a fresh start, with no notice. That takes a hand edit, or a rollback past a new answer.
 
@@ -71,7 +70,7 @@ What each habit demands (habits.stet) and how much each concession hurts (compro
 - There's one compromise at a time, though it may touch several wishes. It's set aside, with a notice, if it lets down a newly chosen answer, if a wish that it relaxed changes, if it's no longer enough, or if it now gives up more than it has to. It's never trimmed to fit, since the buyer didn't choose the trimmed one. A saved compromise gets the same review, and counts as agreed for all the answers that are saved with it.
 - A concession *lets down* an answer that, by itself and with the system's share, needs more than the accepted figure (or less, for weight). An answer that's dropped and chosen again is new. So is one from another tab that this tab hadn't heard of when the offer was pressed. The buyer may agree to the same offer again, and then it stays.
 - No compromise is too large to offer. Instead, a processor, graphics or memory concession names each answer that it lets down, in the order of the questions, both on the offer and under "You agreed to".
-- An example and Start over each replace the search. Undo brings back the buyer's own, even after several of them in a row. It's on offer until it's dismissed, the page is reloaded, or an answer or the compromise changes.
+- An example and Start over each replace the search. Undo brings back the buyer's own answers, compromise and ticks, even after several of them in a row. It's on offer until it's dismissed, the page is reloaded, an answer changes or another tab saves. Agreeing to a compromise, "Choose differently" and the "won't budge" ticks leave it on offer.
 - If a saved search has two answers to a question that takes one, the later one stays.
 - A skipped question adds no need. The answers, the compromise and the "won't budge" ticks are saved in the browser. A tick stays on its feature, such as the budget, when the figure changes.
 

@@ -52,17 +52,12 @@ pub fn recommendations_with(compromise: Compromise) -> List<Recommendation> {
 }
 
 pub fn agree_to(compromise: Compromise) {
-  withdraw_undo()
   seen = copy @answers
   if not @saved.change(it => it.agree_to(compromise, seen)) { toasts.show(unsuitable_notice) }
 }
 
-pub fn withdraw_compromise() {
-  withdraw_undo()
-  @saved.change(it => it.withdraw_compromise())
-}
+pub fn withdraw_compromise() { @saved.change(it => it.withdraw_compromise()) }
 
-// This leaves Undo on offer, since trying the ticks is part of looking at an example.
 pub fn set_firm(feature: Feature, is_firm: Bool) {
   @saved.change(it => it.set_firm(feature, is_firm))
 }
@@ -126,7 +121,8 @@ fn undo() {
   }
 }
 
-// A new answer or compromise calls this, so that Undo can't erase it.
+// A change of answers or another tab's save calls this, so that Undo can't erase it. Ticks and
+// compromises don't, since trying them is part of looking at an example.
 fn withdraw_undo() {
   offer_undo.stop()
   @displaced = none
