@@ -11,14 +11,11 @@ It's written in Stet, whose pages are experimental. It needs Node 22.15 or later
     stet test           # runs the tests, a few of which need Chromium
     stet release        # writes it to site/dist, to be served at the top of a site
 
-## Open questions for the owner
-
-4. **Should a compromise that's set aside have an Undo?** Today, nudging the budget and putting it back loses "Spend $1,349", which has to be chosen again.
-5. **Should a saved search that can't be read be salvaged?** Today, one unknown answer gives a fresh start, with no notice. That takes a hand edit, or a rollback past a new answer.
-
 ## What's proved
 
 These hold for any answers, any saved compromise and any catalog, for calls that return. The files are in site/src/rules/.
+
+A concession *lets down* an answer that, by itself and with the system's share, needs more than the accepted figure (or less, for weight).
 
 | Rule | Where |
 |-|-|
@@ -36,7 +33,7 @@ These hold for any answers, any saved compromise and any catalog, for calls that
 | Each offer brings back at least one laptop, leaves the firm wishes alone, and only loosens the others. It gives up no more than it has to: take back any of one concession, and nothing fits. | search.stet, compromises.stet |
 | The list of answers that a concession lets down has each of them once, and no other. | compromises.stet |
 | A new search has no compromise, and agreeing is the only edit that puts one in place. Any other keeps it whole or clears it. Only ticking or unticking edits which wishes are firm. | search.stet |
-| A recommendation is enough for each answer by itself, unless the compromise lets that answer down. No edit but agreeing adds to the answers that are let down, and that only adds those that it's told the buyer had in view. | search.stet |
+| A recommendation is enough for each answer by itself, unless the compromise lets that answer down. Whatever edits follow, a compromise only lets down answers that were already chosen when the buyer agreed to it. | search.stet |
 | A change of answers sets a compromise aside exactly when it lets down a new answer, or fails the review. | search.stet |
 | A review sets a compromise aside exactly when it doesn't loosen today's wishes, isn't enough, or gives up more than it has to. The answers stay. | search.stet |
 
@@ -56,7 +53,7 @@ The compiler also checks that nothing on the page but an offer's card can agree 
 - That an offer's button agrees to the offer on its card, for the answers in view, and leads to the laptops shown there, and that Undo brings back the buyer's own search.
 - That a concession's words name the answers that it lets down, in the order of the questions.
 - Which clashes and compromises are shown when there are too many, which laptops fill the spare places, and the order of them all, apart from the cheapest laptop.
-- That this catalog's names all differ, that the two lookups read their tables rightly, and that no saved search causes a panic.
+- That this catalog's names all differ, that the two lookups read their tables rightly, that no habit demands a price, and that no saved search causes a panic.
 - Everything that's drawn, along with saving, two tabs at once, and fitting a phone.
 
 What each habit demands (habits.stet) and how much each concession hurts (compromises.stet) are our own rough estimates. Nothing checks them against real laptops.
@@ -68,10 +65,11 @@ What each habit demands (habits.stet) and how much each concession hurts (compro
 - Larger batteries and graphics cards add weight, which counts against the limit.
 - The cheapest, the lightest and the longest lasting are recommended. If one laptop is several of those, the cheapest of the rest fill in.
 - There's one compromise at a time, though it may touch several wishes. It's set aside, with a notice, if it lets down a newly chosen answer, if a wish that it relaxed changes, if it's no longer enough, or if it now gives up more than it has to. It's never trimmed to fit, since the buyer didn't choose the trimmed one. A saved compromise gets the same review, and counts as agreed for all the answers that are saved with it.
-- A concession *lets down* an answer that, by itself and with the system's share, needs more than the accepted figure (or less, for weight). An answer that's dropped and chosen again is new. So is one from another tab that this tab hadn't heard of when the offer was pressed. The buyer may agree to the same offer again, and then it stays.
+- An answer that's dropped and chosen again counts as new. So does one from another tab that this tab hadn't heard of when the offer was pressed.
+- A compromise that's set aside has no Undo. If the same offer is made again, the buyer may agree to it, and then it stays.
 - No compromise is too large to offer. Instead, a processor, graphics or memory concession names each answer that it lets down, in the order of the questions, both on the offer and under "You agreed to".
 - An example and Start over each replace the search. Undo brings back the buyer's own answers, compromise and ticks, even after several of them in a row. It's on offer until it's dismissed, the page is reloaded, an answer changes or another tab saves. Agreeing to a compromise, "Choose differently" and the "won't budge" ticks leave it on offer.
-- If a saved search has two answers to a question that takes one, the later one stays.
+- A saved search that can't be read starts afresh, with no notice. If one has two answers to a question that takes one, the later one stays.
 - A skipped question adds no need. The answers, the compromise and the "won't budge" ticks are saved in the browser. A tick stays on its feature, such as the budget, when the figure changes.
 
 ## The code
