@@ -4,6 +4,8 @@ A web page, with no server, that turns everyday habits into hardware needs. Tell
 
 If nothing fits, it shows which wishes clash and offers up to four specific compromises, such as "Carry 3.7 lb". Tick the wishes that you won't budge on, and it finds others. To see that at once, choose "A filmmaker who wants it all" on the first screen.
 
+If something does fit, it shows what a small compromise would save. Choose "A student" to see three such bargains.
+
 It's written in Stet, whose pages are experimental. It needs Node 22.15 or later to build, and has only been tried in Chromium.
 
     stet run --watch    # serves the page, and prints its address
@@ -58,19 +60,30 @@ The compiler also checks that nothing on the page but an offer's card can agree 
 
 What each habit demands (habits.stet) and how much each concession hurts (compromises.stet) are our own rough estimates. Nothing checks them against real laptops.
 
+## Bargains
+
+- A *bargain* is a compromise on exactly one wish: memory, storage, battery, screen size or weight. Its figure misses the wish by at most a fifth of the wished figure, and a memory bargain never lets down an answer.
+- Its *saving* is the lowest price that meets every wish but the budget, less the lowest price with the bargain.
+- Each wish has one at most: the one that saves most, at the gentlest figure that gets that price. It's offered if it saves $100 or more, some laptop meets every wish, and nothing is agreed. The largest saving comes first, and ties go in the order of the wishes above.
+- Each wish that has a bargain has a "won't budge" tick, the same one as when nothing fits. A tick hides that bargain, and the heading and the ticks stay.
+- Once agreed, a bargain is the search's one compromise, and "You agreed to" gives its saving for the current answers. It stays if that drops under $100, or if the budget drops so that nothing would fit without it.
+- It's set aside whole, with a notice, exactly when its wish changes, it lets down a newly chosen answer, no laptop fits with it, it saves nothing, nothing would fit without it at any price, or a gentler figure would get the same lowest price. So is a saved one that breaks the limits on which wish may give, and how far.
+- A compromise that was agreed because nothing fitted never turns into a bargain, nor a bargain into one of those. A saved compromise is only a bargain if it's marked as one.
+
 ## Choices that the brief left open
 
 - Memory is 4 GB for the system, plus either the programs that are open together or the hungriest single one, whichever is more. A game runs alone. Storage is 60 GB plus everything.
 - An upgrade's price is split among the answers that set the need, by how much each asks for. A share isn't what you'd save by dropping that answer.
 - Larger batteries and graphics cards add weight, which counts against the limit.
 - The cheapest, the lightest and the longest lasting are recommended. If one laptop is several of those, the cheapest of the rest fill in.
-- There's one compromise at a time, though it may touch several wishes. It's set aside, with a notice, if it lets down a newly chosen answer, if a wish that it relaxed changes, if it's no longer enough, or if it now gives up more than it has to. It's never trimmed to fit, since the buyer didn't choose the trimmed one. A saved compromise gets the same review, and counts as agreed for all the answers that are saved with it.
+- There's one compromise at a time, though it may touch several wishes. One that was agreed because nothing fitted is set aside, with a notice, if it lets down a newly chosen answer, if a wish that it relaxed changes, if it's no longer enough, or if it now gives up more than it has to. It's never trimmed to fit, since the buyer didn't choose the trimmed one. A saved compromise gets the same review, and counts as agreed for all the answers that are saved with it.
 - An answer that's dropped and chosen again counts as new. So does one from another tab that this tab hadn't heard of when the offer was pressed.
 - A compromise that's set aside has no Undo. If the same offer is made again, the buyer may agree to it, and then it stays.
 - No compromise is too large to offer. Instead, a processor, graphics or memory concession names each answer that it lets down, in the order of the questions, both on the offer and under "You agreed to".
 - An example and Start over each replace the search. Undo brings back the buyer's own answers, compromise and ticks, even after several of them in a row. It's on offer until it's dismissed, the page is reloaded, an answer changes or another tab saves. Agreeing to a compromise, "Choose differently" and the "won't budge" ticks leave it on offer.
 - A saved search that can't be read starts afresh, with no notice. If one has two answers to a question that takes one, the later one stays.
 - A skipped question adds no need. The answers, the compromise and the "won't budge" ticks are saved in the browser. A tick stays on its feature, such as the budget, when the figure changes.
+- If a laptop is within the weight or the budget as it comes, and only its upgrades take it over, the catalog adds the figure: "Misses on weight (3.6 lb with upgrades)". Once a compromise has relaxed that limit, it goes by the agreed one.
 
 ## The code
 
