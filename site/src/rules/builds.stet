@@ -119,6 +119,21 @@ pub fn anything_fits(laptops: [Laptop], needs: Needs) -> Bool {
   laptops.any(it => tailor(it, needs).meets(needs))
 }
 
+// Some way of ordering a laptop meets the needs at this price, and none does for less.
+pub spec fn is_lowest_price(price: Int, laptops: [Laptop], needs: Needs) -> Bool {
+  (any build: Build { laptops.has(build.laptop) and build.meets(needs) and build.price() == price })
+    and every build: Build {
+      if laptops.has(build.laptop) and build.meets(needs) { build.price() >= price }
+    }
+}
+
+pub fn lowest_price(laptops: [Laptop], needs: Needs) -> Int? {
+  claim (result is none) == not can_be_met(laptops, needs)
+  claim if result is some(price) { is_lowest_price(price, laptops, needs) }
+
+  matches(laptops, needs).map(it => it.price()).min()
+}
+
 pub fn on_sale(laptops: [Laptop]) -> List<Build> {
   claim every build in result { laptops.has(build.laptop) }
   claim every rival: Build {

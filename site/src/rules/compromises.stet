@@ -15,7 +15,7 @@ const max_offers = 4
 pub data Concession { wished: Int, accepted: Int }
 pub Concession is Json
 
-fn Concession.loosens(self, feature: Feature) -> Bool { not feature.is_met(@accepted, @wished) }
+pub fn Concession.loosens(self, feature: Feature) -> Bool { not feature.is_met(@accepted, @wished) }
 
 // The habit, by itself, needs more than the figure that's accepted (or less, for weight).
 pub fn Concession.lets_down(self, feature: Feature, habit: Habit) -> Bool {

@@ -1,0 +1,121 @@
+// When something fits, finds the small concessions that would let the buyer pay less.
+import ./answers { Answers }
+import ./builds { Build, is_lowest_price, lowest_price, on_sale }
+import ./compromises { Concession }
+import ./features { Feature, Needs, including, without }
+import ./laptops { Laptop }
+import ./wishes { is_enough }
+
+// Ties between bargains go in this order.
+const negotiable: List<Feature> = [:memory, :storage, :battery, :screen, :weight]
+const least_saving = 100
+
+// `price` is the lowest with the concession, and `usual_price` the lowest without it at any budget.
+pub data Bargain { key feature: Feature, given: Concession, price: Int, usual_price: Int }
+
+pub fn Bargain.saving(self) -> Int { @usual_price - @price }
+
+// The wish is one that may give, and this figure isn't too far from it.
+pub spec fn is_within_limits(feature: Feature, given: Concession, answers: Answers) -> Bool {
+  miss = if feature == :weight {
+    given.accepted - given.wished
+  } else {
+    given.wished - given.accepted
+  }
+
+  feature is :memory | :storage | :battery | :screen | :weight
+    and 0 < 5 * miss <= given.wished
+    and every habit in answers.habits {
+      if feature == :memory and habit.demand(feature) > 0 {
+        is_enough(given.accepted, habit, feature)
+      }
+    }
+}
+
+fn is_small(feature: Feature, given: Concession, answers: Answers) -> Bool {
+  claim result == is_within_limits(feature, given, answers)
+
+  fifth = given.wished / 5
+  furthest = if feature.is_less_better { given.wished + fifth } else { given.wished - fifth }
+  negotiable.has(feature)
+    and fifth > 0
+    and given.loosens(feature)
+    and feature.is_met(given.accepted, furthest)
+    and (feature != :memory or not answers.habits.any(it => given.lets_down(feature, it)))
+}
+
+// It's a small concession on one of these very wishes, both of its prices are true, it saves
+// something, and no gentler figure would get the same price.
+pub spec fn is_sound(bargain: Bargain, laptops: [Laptop], wishes: Needs, answers: Answers) -> Bool {
+  (feature, given) = (bargain.feature, bargain.given)
+  relaxed = including(wishes, feature, given.accepted)
+  wishes.get(feature) == given.wished
+    and is_within_limits(feature, given, answers)
+    and is_lowest_price(bargain.price, laptops, relaxed)
+    and is_lowest_price(bargain.usual_price, laptops, without(wishes, :price))
+    and bargain.price < bargain.usual_price
+    and every build: Build {
+      if laptops.has(build.laptop) and build.meets(relaxed) and build.price() == bargain.price {
+        build.amount(feature) == given.accepted
+      }
+    }
+}
+
+// The build meets every wish but this one, which it misses by no more than a bargain may.
+pub spec fn is_near_miss(build: Build, feature: Feature, wishes: Needs, answers: Answers) -> Bool {
+  wishes.get(feature) is some(wished)
+    and is_within_limits(feature, Concession { wished, accepted: build.amount(feature) }, answers)
+    and build.meets(without(wishes, feature))
+}
+
+// Returns each wish's bargain, largest saving first. There are none unless something fits.
+pub fn find_bargains(laptops: [Laptop], wishes: Needs, answers: Answers) -> List<Bargain> {
+  claim every bargain in result {
+    is_sound(bargain, laptops, wishes, answers)
+      and lowest_price(laptops, wishes) == bargain.usual_price
+      and bargain.usual_price - bargain.price >= 100
+  }
+
+  // None is missed, and each saves as much as any concession on its wish could.
+  claim every feature: Feature {
+    every build: Build {
+      if laptops.has(build.laptop)
+          and is_near_miss(build, feature, wishes, answers)
+          and lowest_price(laptops, wishes) is some(usual_price)
+          and usual_price - build.price() >= 100 {
+        any bargain in result {
+          bargain.feature == feature and bargain.price <= build.price()
+        }
+      }
+    }
+  }
+
+  claim result.all_distinct(it => it.feature)
+
+  // If anything is within the budget, the cheapest at any budget is too.
+  usual_price = lowest_price(laptops, wishes) else return []
+  builds = on_sale(laptops)
+  negotiable
+    .filter_map(it => best_bargain(it, builds, wishes, answers, usual_price))
+    .sorted_by(it => it.price)
+}
+
+fn best_bargain(
+  feature: Feature,
+  builds: [Build],
+  wishes: Needs,
+  answers: Answers,
+  usual_price: Int,
+) -> Bargain? {
+  wished = try wishes.get(feature)
+  others = without(copy wishes, feature)
+  near_misses = builds.filter(it => {
+    is_small(feature, Concession { wished, accepted: it.amount(feature) }, answers)
+      and it.meets(others)
+  })
+
+  best = try near_misses.min_by(it => (it.price(), (it.amount(feature) - wished).abs()))
+  if usual_price - best.price() < least_saving { return none }
+  given = Concession { wished, accepted: best.amount(feature) }
+  Bargain { feature, given, price: best.price(), usual_price }
+}
