@@ -1,7 +1,7 @@
 // When something fits, finds the small concessions that would let the buyer pay less.
 import ./answers { Answers }
 import ./builds { Build, is_lowest_price, lowest_price, on_sale }
-import ./compromises { Concession }
+import ./compromises { Compromise, Concession, can_do_better }
 import ./features { Feature, Needs, including, without }
 import ./laptops { Laptop }
 import ./wishes { is_enough }
@@ -14,6 +14,16 @@ const least_saving = 100
 pub data Bargain { key feature: Feature, given: Concession, price: Int, usual_price: Int }
 
 pub fn Bargain.saving(self) -> Int { @usual_price - @price }
+
+pub fn Bargain.compromise(self) -> Compromise {
+  claim result.size == 1 and every feature: Feature {
+    result.get(feature) == if feature == @feature { some(@given) } else { none }
+  }
+
+  var compromise = Compromise()
+  compromise[@feature] = @given
+  compromise
+}
 
 // The wish is one that may give, and this figure isn't too far from it.
 pub spec fn is_within_limits(feature: Feature, given: Concession, answers: Answers) -> Bool {
@@ -59,6 +69,41 @@ pub spec fn is_sound(bargain: Bargain, laptops: [Laptop], wishes: Needs, answers
         build.amount(feature) == given.accepted
       }
     }
+}
+
+// Prices a concession that's been agreed to, or returns none if it has to be set aside. Unlike one
+// that's on offer, it needn't save the most, or $100, and nothing need fit the budget without it.
+pub fn appraise(
+  feature: Feature,
+  given: Concession,
+  laptops: [Laptop],
+  wishes: Needs,
+  answers: Answers,
+) -> Bargain? {
+  claim if result is some(bargain) {
+    bargain.feature == feature
+      and bargain.given == given
+      and is_sound(bargain, laptops, wishes, answers)
+  }
+
+  claim every bargain: Bargain {
+    if bargain.feature == feature
+        and bargain.given == given
+        and is_sound(bargain, laptops, wishes, answers) {
+      result == bargain
+    }
+  }
+
+  if wishes.get(feature) != given.wished or not is_small(feature, given, answers) { return none }
+  relaxed = including(copy wishes, feature, given.accepted)
+  price = try lowest_price(laptops, relaxed)
+  usual_price = try lowest_price(laptops, without(copy wishes, :price))
+  at_that_price = including(relaxed, :price, price)
+  if price >= usual_price or can_do_better(laptops, at_that_price, feature, given.accepted) {
+    return none
+  }
+
+  Bargain { feature, given, price, usual_price }
 }
 
 // The build meets every wish but this one, which it misses by no more than a bargain may.

@@ -3,6 +3,7 @@ import ./catalog { catalog }
 import ./habits { Habit, Topic }
 import ./laptops { Specs, Upgrade }
 import ./samples { named, needs_of }
+import ./search { Search }
 import ./wishes { needs_from }
 
 fn summary(bargains: [Bargain]) -> List<Text> {
@@ -102,4 +103,46 @@ test "the bargains are those that trying every figure finds" (programs: [u8; 3],
   set_time_limit(120s)
   answers = likely_answers(programs, others, each(none, some(u16(1200))))
   expect find_bargains(catalog, needs_from(answers), answers) == model_bargains(answers)
+}
+
+fn model_review(agreed: Bargain, earlier: Answers, answers: Answers) -> Bargain? {
+  (feature, given) = (agreed.feature, agreed.given)
+  wishes = needs_from(answers)
+  if wishes.get(feature) != given.wished { return none }
+  for habit in answers.habits.filter(it => not earlier.habits.has(it)) {
+    alone = needs_from(Answers { habits: [habit] }).get(feature) else continue
+    if not feature.is_met(given.accepted, alone) { return none }
+  }
+
+  price = try model_price(including(copy wishes, feature, given.accepted))
+  usual_price = try model_price(needs_from(Answers { ..answers, budget: none }))
+  gentler = if feature == :weight { given.accepted - 1 } else { given.accepted + 1 }
+  if price == usual_price or model_price(including(wishes, feature, gentler)) == price {
+    return none
+  }
+
+  Bargain { ..agreed, price, usual_price }
+}
+
+fn toggled(take answers: Answers, habit: Habit) -> Answers {
+  if answers.habits.has(habit) { answers.drop(habit) } else { answers.choose(habit) }
+  answers
+}
+
+test "after any one change of answers, a bargain is repriced or set aside as the rules say" (
+  programs: [u8; 3],
+  others: [u8; 5],
+) {
+  set_time_limit(120s)
+  answers = likely_answers(programs, others, none)
+  for bargain in model_bargains(answers) {
+    budgets = [bargain.price - 1, bargain.price].map(it => Answers { ..answers, budget: u16(it) })
+    for revised in Habit.all.map(it => toggled(answers, it)) + budgets {
+      var search = Search(answers)
+      expect search.agree_to(bargain.compromise(), answers, bargain_on: bargain.feature)
+      expected = model_review(bargain, answers, revised)
+      expect search.revise(revised, catalog) == (expected is none)
+      expect search.agreed_bargain(catalog) == expected
+    }
+  }
 }

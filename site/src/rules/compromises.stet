@@ -102,7 +102,7 @@ pub fn suits(compromise: Compromise, laptops: [Laptop], needs: Needs) -> Bool {
   })
 }
 
-fn can_do_better(laptops: [Laptop], needs: Needs, feature: Feature, limit: Int) -> Bool {
+pub fn can_do_better(laptops: [Laptop], needs: Needs, feature: Feature, limit: Int) -> Bool {
   proved require needs.get(feature) == limit
   claim result == any build: Build {
     laptops.has(build.laptop) and build.meets(needs) and build.amount(feature) != limit

@@ -2,10 +2,11 @@
 // compromise that they've agreed to, if any.
 import json { Json }
 import ./answers { Answers }
-import ./builds { Build, anything_fits, is_needed }
+import ./bargains { Bargain, appraise, is_sound }
+import ./builds { Build, anything_fits, is_lowest_price, is_needed }
 import ./clashes { find_clashes }
 import ./compromises { Compromise, is_fair, meets_firm, offers, relax, spares, suits }
-import ./features { Feature, Needs }
+import ./features { Feature, Needs, without }
 import ./habits { Habit }
 import ./laptops { Laptop }
 import ./picks { Merit, Pick, recommend }
@@ -16,9 +17,13 @@ pub type Search {
   pub readonly answers: Answers = Answers {},
   pub readonly agreed: Compromise = Map(),
   pub readonly firm: List<Feature> = [],
+  // If the compromise was agreed as a bargain, and not because nothing fitted, this is its wish.
+  pub readonly bargain_on: Feature? = none,
 }
   // Only `agree_to` puts a compromise in place. Anything else keeps it whole, or clears it.
-  claim every method except [agree_to] { identical(@agreed, old @agreed) or @agreed.is_empty() }
+  claim every method except [agree_to] {
+    (identical(@agreed, old @agreed) and @bargain_on == old @bargain_on) or @agreed.is_empty()
+  }
   claim every method except [set_firm] { @firm == old @firm }
   // An answer only comes to be let down by the buyer's agreeing to it.
   claim every method except [agree_to] {
@@ -68,12 +73,23 @@ pub fn Search.drop_superseded(edit self) { @answers.drop_superseded() }
 
 // `seen` are the answers that the offer was shown for, which another tab may since have changed.
 // If it lets down any other, this leaves no compromise, and returns false.
-pub fn Search.agree_to(edit self, chosen: Compromise, seen: Answers) -> Bool {
+pub fn Search.agree_to(
+  edit self,
+  chosen: Compromise,
+  seen: Answers,
+  bargain_on: Feature? = none,
+) -> Bool {
   claim result == Search { ..old self, agreed: chosen }.lets_down_only(seen)
-  claim if result { identical(@agreed, chosen) } else { @agreed.is_empty() }
+  claim if result {
+    identical(@agreed, chosen) and @bargain_on == bargain_on
+  } else {
+    @agreed.is_empty()
+  }
+
   claim @answers == old @answers and @lets_down_only(seen)
 
   @agreed = chosen
+  @bargain_on = bargain_on
   if not @is_stretched_since(seen) { return true }
   @withdraw_compromise()
   false
@@ -90,6 +106,7 @@ pub fn Search.withdraw_compromise(edit self) {
   claim @agreed.is_empty() and @answers == old @answers
 
   @agreed = Map()
+  @bargain_on = none
 }
 
 pub fn Search.set_firm(edit self, feature: Feature, is_firm: Bool) {
@@ -238,8 +255,32 @@ pub fn Search.compromises(self, laptops: [Laptop]) -> List<Compromise> {
   if anything_fits(laptops, @wishes()) { [] } else { offers(laptops, @wishes(), @firm) }
 }
 
+// Returns the bargain that's been agreed to, with its prices for the current answers.
+pub fn Search.agreed_bargain(self, laptops: [Laptop]) -> Bargain? {
+  claim every bargain: Bargain { (result == bargain) == @has_struck(bargain, laptops) }
+
+  // The saving that the buyer is told of is true, whatever has become of their budget.
+  claim if result is some(bargain) {
+    @recommendations(laptops).first()?.price == bargain.price
+      and is_lowest_price(bargain.usual_price, laptops, without(@wishes(), :price))
+      and bargain.price < bargain.usual_price
+  }
+
+  feature = try @bargain_on
+  if @agreed.size != 1 { return none }
+  appraise(feature, try @agreed.get(feature), laptops, @wishes(), @answers)
+}
+
+spec fn Search.has_struck(self, bargain: Bargain, laptops: [Laptop]) -> Bool {
+  @bargain_on == bargain.feature
+    and @agreed.size == 1
+    and @agreed.get(bargain.feature) == bargain.given
+    and is_sound(bargain, laptops, @wishes(), @answers)
+}
+
 // Drops a compromise that no longer suits the answers: a wish that it relaxed has changed, or it
-// gives up more than it now has to, or it's no longer enough. Returns true if it dropped one.
+// gives up more than it now has to, or it's no longer enough, or it's a bargain that has stopped
+// being one. Returns true if it dropped one.
 pub fn Search.review_compromise(edit self, laptops: [Laptop]) -> Bool {
   claim result == not (old self).is_settled(laptops)
   claim if result {
@@ -248,7 +289,14 @@ pub fn Search.review_compromise(edit self, laptops: [Laptop]) -> Bool {
     identical(self, old self)
   }
 
-  if @agreed.is_empty() or suits(@agreed, laptops, @wishes()) { return false }
+  if @agreed.is_empty() { return false }
+  is_kept = if @bargain_on is none {
+    suits(@agreed, laptops, @wishes())
+  } else {
+    @agreed_bargain(laptops) is not none
+  }
+
+  if is_kept { return false }
   @withdraw_compromise()
   true
 }
@@ -263,5 +311,7 @@ pub fn Search.reviewed(self, laptops: [Laptop]) -> Search {
 }
 
 spec fn Search.is_settled(self, laptops: [Laptop]) -> Bool {
-  @agreed.is_empty() or is_fair(@agreed, laptops, @wishes())
+  @agreed.is_empty()
+    or (@bargain_on is none and is_fair(@agreed, laptops, @wishes()))
+    or any bargain: Bargain { @has_struck(bargain, laptops) }
 }
