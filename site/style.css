@@ -22,7 +22,7 @@ ul { padding: 0; list-style: none }
   padding: 1rem clamp(1rem, 3vw, 2rem) 3rem;
 }
 
-.masthead { display: flex; align-items: center; gap: 0.25rem }
+.masthead { display: flex; flex-wrap: wrap; align-items: center; gap: 0.25rem }
 
 .wordmark {
   display: flex;

@@ -7,7 +7,7 @@ import ./state
 import ./views/browse { Browse }
 import ./views/budget { Budget }
 import ./views/examples { Examples }
-import ./views/offer { Offer }
+import ./views/offer { BargainOffer, Offer }
 import ./views/question { Question }
 import ./views/results { Results }
 import ./views/sidebar { Sidebar }
@@ -15,7 +15,7 @@ import ./views/steps { BackAndNext, Progress, Step }
 import ./views/together { Together }
 
 // No handler, action or task agrees to a compromise for the buyer. Only an offer's card does.
-claim never uses Search.agree_to except [Offer]
+claim never uses Search.agree_to except [Offer, BargainOffer]
 
 // The step is in the query string, so that Back works and any static host can serve the page.
 view Page(step: Step = :programs) at "/" {

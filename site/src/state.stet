@@ -3,12 +3,13 @@ import json
 import storage
 import widgets/toasts
 import ./rules/answers { Answers }
+import ./rules/bargains { Bargain }
 import ./rules/builds
 import ./rules/catalog { catalog }
 import ./rules/compromises { Compromise }
 import ./rules/features { Feature, Needs, without }
 import ./rules/habits { Habit }
-import ./rules/search { Recommendation, Search }
+import ./rules/search { Bargains, Recommendation, Search }
 import ./rules/wishes { wish_for }
 
 const unsuitable_notice = "Your compromise no longer suits your answers, so we've set it aside."
@@ -47,13 +48,19 @@ pub fn clashes() -> List<Needs> { @current.clashes(catalog) }
 
 pub fn compromises() -> List<Compromise> { @current.compromises(catalog) }
 
+pub fn find_bargains() -> Bargains { @current.bargains(catalog) }
+
+pub fn agreed_bargain() -> Bargain? { @current.agreed_bargain(catalog) }
+
 pub fn recommendations_with(compromise: Compromise) -> List<Recommendation> {
   @current.preview(compromise, catalog)
 }
 
-pub fn agree_to(compromise: Compromise) {
+pub fn agree_to(compromise: Compromise, bargain_on: Feature? = none) {
   seen = copy @answers
-  if not @saved.change(it => it.agree_to(compromise, seen)) { toasts.show(unsuitable_notice) }
+  if not @saved.change(it => it.agree_to(compromise, seen, bargain_on: bargain_on)) {
+    toasts.show(unsuitable_notice)
+  }
 }
 
 pub fn withdraw_compromise() { @saved.change(it => it.withdraw_compromise()) }

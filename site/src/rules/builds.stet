@@ -121,7 +121,9 @@ pub fn anything_fits(laptops: [Laptop], needs: Needs) -> Bool {
 
 // Some way of ordering a laptop meets the needs at this price, and none does for less.
 pub spec fn is_lowest_price(price: Int, laptops: [Laptop], needs: Needs) -> Bool {
-  (any build: Build { laptops.has(build.laptop) and build.meets(needs) and build.price() == price })
+  (any build: Build {
+    laptops.has(build.laptop) and build.meets(needs) and build.price() == price
+  })
     and every build: Build {
       if laptops.has(build.laptop) and build.meets(needs) { build.price() >= price }
     }

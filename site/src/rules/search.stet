@@ -2,8 +2,8 @@
 // compromise that they've agreed to, if any.
 import json { Json }
 import ./answers { Answers }
-import ./bargains { Bargain, appraise, is_sound }
-import ./builds { Build, anything_fits, is_lowest_price, is_needed }
+import ./bargains { Bargain, appraise, find_bargains, is_near_miss, is_sound }
+import ./builds { Build, anything_fits, is_lowest_price, is_needed, lowest_price }
 import ./clashes { find_clashes }
 import ./compromises { Compromise, is_fair, meets_firm, offers, relax, spares, suits }
 import ./features { Feature, Needs, without }
@@ -36,6 +36,9 @@ pub Search is Json
 
 // This has all that the page shows about a laptop that it recommends.
 pub data Recommendation { build: Build, merits: List<Merit>, lines: List<Line>, price: Int }
+
+// `features` are the wishes that have a bargain, even if it isn't offered because they're firm.
+pub data Bargains { features: List<Feature>, offered: List<Bargain> }
 
 pub fn Search.new(answers: Answers) -> Search {
   claim result.answers == answers and result.agreed.is_empty() and result.firm.is_empty()
@@ -253,6 +256,52 @@ pub fn Search.compromises(self, laptops: [Laptop]) -> List<Compromise> {
   }
 
   if anything_fits(laptops, @wishes()) { [] } else { offers(laptops, @wishes(), @firm) }
+}
+
+pub fn Search.bargains(self, laptops: [Laptop]) -> Bargains {
+  // Agreeing lowers the cheapest recommendation by exactly the saving, and passes the review.
+  claim every bargain in result.offered {
+    @recommendations(laptops).first()?.price == bargain.usual_price
+      and @preview(bargain.compromise(), laptops).first()?.price == bargain.price
+      and bargain.saving() == bargain.usual_price - bargain.price >= 100
+  }
+
+  claim every bargain in result.offered {
+    @agreed.is_empty()
+      and not @firm.has(bargain.feature)
+      and is_sound(bargain, laptops, @wishes(), @answers)
+  }
+
+  // No bargain is missed, and nor is a larger saving on the same wish.
+  claim every feature: Feature {
+    every build: Build {
+      if @could_save_with(build, feature, laptops) and not @firm.has(feature) {
+        any bargain in result.offered {
+          bargain.feature == feature and bargain.price <= build.price()
+        }
+      }
+    }
+  }
+
+  claim every feature: Feature {
+    result.features.has(feature) == any build: Build { @could_save_with(build, feature, laptops) }
+  }
+
+  claim result.offered.all_distinct(it => it.feature)
+
+  found = if @agreed.is_empty() { find_bargains(laptops, @wishes(), @answers) } else { [] }
+  Bargains {
+    features: found.map(it => it.feature),
+    offered: found.filter(it => not @firm.has(it.feature)),
+  }
+}
+
+spec fn Search.could_save_with(self, build: Build, feature: Feature, laptops: [Laptop]) -> Bool {
+  @agreed.is_empty()
+    and laptops.has(build.laptop)
+    and is_near_miss(build, feature, @wishes(), @answers)
+    and lowest_price(laptops, @wishes()) is some(usual_price)
+    and usual_price - build.price() >= 100
 }
 
 // Returns the bargain that's been agreed to, with its prices for the current answers.

@@ -22,7 +22,6 @@
 }
 
 .ask { margin-top: 0.5rem; font: 500 1.8rem var(--font-display) }
-.pill { gap: 0.4rem; padding: 0.3rem 0.7rem 0.3rem 0.55rem; font-size: 0.85rem }
 
 .offers { display: grid; grid-template-columns: repeat(auto-fill, minmax(16rem, 1fr)); gap: 1rem }
 .stuck { grid-column: 1 / -1; padding-block: 4rem; text-align: center }

@@ -3,8 +3,7 @@ import icons { Icon }
 import ../rules/clashes { most_telling }
 import ../rules/features { Feature, Needs }
 import ../state
-import ../wording { describe }
-import ./offer { Offer }
+import ./offer { FirmWishes, Offer }
 import ./question { Heading }
 import ./sidebar { Need }
 
@@ -51,19 +50,7 @@ view Choices() {
   live offers = state.compromises()
 
   <h2 class="ask">"Which could you live with?"</h2>
-  <div class="row" role="group" aria-label="Wishes that can't give">
-    <span class="muted">"I won't budge on"</span>
-    for feature, limit in state.wishes {
-      <label class="pill">
-        <input
-          type="checkbox"
-          checked={state.firm.has(feature)}
-          on.change={state.set_firm(feature, checked)}
-        />
-        {describe(feature, limit)}
-      </label>
-    }
-  </div>
+  <FirmWishes features={state.wishes.keys()}/>
   <div class="offers">
     for index, offer in @offers key index { <Offer compromise={offer}/> }
     if @offers.is_empty() {

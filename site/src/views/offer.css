@@ -9,6 +9,22 @@
 .returning { display: grid; grid-template-columns: 5rem 1fr; gap: 0.6rem; align-items: end }
 .returning b { display: block }
 
+/* A bargain is only an outline, with no picture, so that it isn't taken for a recommendation. */
+.bargain {
+  display: flex;
+  flex-direction: column;
+  gap: 0.5rem;
+  padding: 1rem 1.25rem;
+  border: 1px dashed var(--warning-mark);
+  border-radius: 1rem;
+}
+
+.bargain button { min-height: 2.6rem }
+.saving { color: var(--warning); font-weight: 700 }
+.cheapest { display: flex; justify-content: space-between; gap: 1rem; margin-top: auto }
+
+.pill { gap: 0.4rem; padding: 0.3rem 0.7rem 0.3rem 0.55rem; font-size: 0.85rem }
+
 .agreement {
   display: flex;
   flex-wrap: wrap;
@@ -19,4 +35,5 @@
   background: var(--warning-soft);
 }
 
-.agreement .terms { flex: 1 1 16rem }
+.agreed { flex: 1 1 16rem }
+.saved { margin-top: 0.25rem; font-weight: 600 }

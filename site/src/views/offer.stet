@@ -1,10 +1,11 @@
 // A compromise, as it's offered and once it's been agreed to.
 import icons { Icon }
 import ../rules/answers { Answers }
+import ../rules/bargains { Bargain }
 import ../rules/compromises { Compromise, Concession }
 import ../rules/features { Feature }
 import ../state
-import ../wording { because, dollars, measure }
+import ../wording { because, describe, dollars, measure }
 import ./drawings { Portrait }
 
 table request(feature: Feature, amount: Str) -> Text {
@@ -56,8 +57,6 @@ view Terms(compromise: Compromise) {
 
 pub view Offer(compromise: Compromise) {
   live returning = state.recommendations_with(compromise)
-  live requests =
-    compromise.map((feature, given) => request(feature, measure(feature, given.accepted)))
 
   <article class="panel offer">
     <Terms compromise={compromise}/>
@@ -68,20 +67,63 @@ pub view Offer(compromise: Compromise) {
         <p>"{shown.build.laptop.name} " <b>{dollars(shown.price)}</b></p>
       </div>
     }
-    <button
-      class="primary"
-      aria-label="I can live with this: {@requests.join(". ")}"
-      on.click={state.agree_to(compromise)}
-    >
+    <button class="primary" aria-label={consent(compromise)} on.click={state.agree_to(compromise)}>
       "I can live with this"
     </button>
   </article>
 }
 
+pub view BargainOffer(bargain: Bargain) {
+  live compromise = bargain.compromise()
+  live cheapest = state.recommendations_with(@compromise).first()
+
+  <li class="bargain">
+    <p class="saving">"Save {dollars(bargain.saving())}"</p>
+    <Terms compromise={@compromise}/>
+    if @cheapest is some(shown) {
+      <p class="cheapest">"{shown.build.laptop.name} " <b>{dollars(shown.price)}</b></p>
+    }
+    <button
+      aria-label={consent(@compromise)}
+      on.click={state.agree_to(@compromise, bargain_on: bargain.feature)}
+    >
+      "I can live with this"
+    </button>
+  </li>
+}
+
+fn consent(compromise: Compromise) -> Text {
+  requests = compromise.map((feature, given) => request(feature, measure(feature, given.accepted)))
+  "I can live with this: {requests.join(". ")}"
+}
+
+pub view FirmWishes(features: List<Feature>) {
+  <div class="row" role="group" aria-label="Wishes that can't give">
+    <span class="muted">"I won't budge on"</span>
+    for feature, limit in state.wishes if features.has(feature) {
+      <label class="pill">
+        <input
+          type="checkbox"
+          checked={state.firm.has(feature)}
+          on.change={state.set_firm(feature, checked)}
+        />
+        {describe(feature, limit)}
+      </label>
+    }
+  </div>
+}
+
 pub view Agreement() {
   <section class="agreement" aria-label="Your compromise">
     <p class="eyebrow">"You agreed to"</p>
-    <Terms compromise={state.agreed}/>
+    <div class="agreed">
+      <Terms compromise={state.agreed}/>
+      if state.agreed_bargain() is some(bargain) {
+        <p class="saved">
+          "This saves {dollars(bargain.saving())}. Without it, the lowest price is {dollars(bargain.usual_price)}."
+        </p>
+      }
+    </div>
     <button on.click={state.withdraw_compromise()}>
       <Icon name={icons.undo_2}/>"Choose differently"
     </button>

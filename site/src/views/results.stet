@@ -3,6 +3,7 @@ import ../state
 import ./card { Card }
 import ./impasse { Impasse }
 import ./offer { Agreement }
+import ./pay_less { PayLess }
 import ./question { Heading }
 import ./sidebar { NeedList }
 
@@ -33,11 +34,17 @@ pub view Results() {
 }
 
 view Recommendations() {
-  <Heading title={headline(state.recommendations.size)} detail={explanation()}/>
+  // A new heading takes the focus, which brings a buyer who agrees to a bargain back to the top.
+  <Heading
+    key={state.agreed.is_empty()}
+    title={headline(state.recommendations.size)}
+    detail={explanation()}
+  />
   if not state.agreed.is_empty() { <Agreement/> }
   <div class="cards">
     for shown in state.recommendations key shown.build.laptop.name { <Card shown={shown}/> }
   </div>
+  <PayLess/>
   <section class="panel stack"><NeedList/></section>
   <p><a href="?step=catalog">"See how the rest of the catalog compares"</a></p>
 }
