@@ -1,6 +1,6 @@
 import test_tabs { BrowserTab, css, open_tab, role }
 import ../rules/answers { Answers }
-import ./visits { open_with }
+import ./visits { answer, open_with }
 
 with test_tabs
 
@@ -118,12 +118,6 @@ test "a buyer who won't budge on the budget, and chooses differently, isn't aske
 }
 
 const built_in = "I can live with this: Settle for built-in graphics"
-
-fn answer(tab: BrowserTab, step: Str, label: Str) {
-  tab.click(role(:link, step))
-  tab.click(label)
-  tab.click(role(:link, "Results"))
-}
 
 fn recommended(tab: BrowserTab) -> List<Text> { tab.texts(css("article h2, article .price")) }
 

@@ -1,7 +1,7 @@
-import test_tabs { BrowserTab, css, open_tab }
+import test_tabs { BrowserTab, css, open_blank_tab, open_tab, role }
 import ../rules/answers { Answers }
 import ../rules/habits { Habit }
-import ./visits { open_with }
+import ./visits { answer, open_with }
 
 with test_tabs
 
@@ -100,4 +100,168 @@ test "the bargains fit a phone, and agreeing to one brings the buyer back up to 
   tab.click(carry_more)
   expect tab.is_focused(css("h1")) and tab.bounding_box(css("h1")).y > 0.0
   expect not tab.overflows_horizontally(css("html"))
+}
+
+const plug_in = "I can live with this: Plug in after 9 hours"
+const answers_changed = "Your answers changed, so we've set your compromise aside."
+const unsuitable = "Your compromise no longer suits your answers, so we've set it aside."
+
+const carrying_more: List<Text> = [
+  "Carry 3.6 lb",
+  "This saves $300. Without it, the lowest price is $979.",
+]
+
+fn agreement(tab: BrowserTab) -> List<Text> { tab.texts(css(".agreement h3, .saved")) }
+
+fn set_budget(tab: BrowserTab, dollars: Int) {
+  tab.click(role(:link, "Budget"))
+  tab.type("Most you'd spend", "{dollars}")
+  tab.click(role(:link, "Results"))
+}
+
+test "a bargain outlasts a lower budget, until no laptop fits with it" {
+  tab = shop_as("A student")
+  tab.click(carry_more)
+  set_budget(tab, 700)
+  tab.reload()
+  expect agreement(tab) == carrying_more and tab.texts(css("article h2")) == ["Penny Campus 14"]
+  set_budget(tab, 1200)
+  expect agreement(tab) == carrying_more
+  set_budget(tab, 650)
+  expect agreement(tab).is_empty() and tab.is_visible(answers_changed)
+}
+
+test "a bargain stays when its saving drops under $100" {
+  tab = shop_as("A student")
+  tab.click(plug_in)
+  answer(tab, "Travel", "Out now and then")
+  expect agreement(tab)
+    == ["Plug in after 9 hours", "This saves $50. Without it, the lowest price is $679."]
+}
+
+test "a bargain is set aside when a gentler figure would get the same price" {
+  tab = shop_as("A student")
+  tab.click(plug_in)
+  answer(tab, "Programs", "Dozens of tabs")
+  expect agreement(tab).is_empty() and tab.is_visible(answers_changed)
+  expect offered(tab)[0] == "Save $520, Plug in after 10 hours, Penny Sprout 12 $329"
+}
+
+test "a bargain that lets down a new answer is set aside, and offered again" {
+  tab = open_with("results", Answers { habits: [:large_text, :sketching] })
+  smaller = "Save $1,270, Work on a 13-inch screen, Penny Flip 13 $579"
+  expect offered(tab) == [smaller]
+  tab.click("I can live with this: Work on a 13-inch screen")
+  answer(tab, "Screen", "Two windows side by side")
+  expect offered(tab) == [smaller] and tab.is_visible(answers_changed)
+}
+
+test "a bargain is set aside when nothing would fit without it at any price" {
+  tab = open_with("results", Answers { habits: [:large_text, :sketching] })
+  smaller = "I can live with this: Work on a 13-inch screen"
+  tab.click(smaller)
+  answer(tab, "Travel", "In my bag every day")
+  expect tab.texts(css("h1")) == ["No laptop does all of that"] and tab.is_visible(answers_changed)
+}
+
+test "a compromise that was agreed because nothing fitted doesn't turn into a bargain" {
+  tab = shop_as("A student")
+  if each(false, true) {
+    tab.click(carry_more)
+    tab.click("Choose differently")
+  }
+
+  set_budget(tab, 700)
+  tab.click(carry_more)
+  expect agreement(tab) == ["Carry 3.6 lb"]
+  set_budget(tab, 1200)
+  expect offered(tab) == student_bargains and tab.is_visible(answers_changed)
+}
+
+test "the ticks are the same ones as when nothing fits" {
+  tab = shop_as("A student")
+  tab.click("11 hours of battery")
+  set_budget(tab, 700)
+  expect tab.is_checked("11 hours of battery")
+  tab.click("3.5 lb or less")
+  set_budget(tab, 1200)
+  expect offered(tab) == student_bargains[2..]
+}
+
+test "two tabs share a bargain" {
+  first = shop_as("A student")
+  second = open_tab("/?step=results")
+  first.click(carry_more)
+  expect agreement(second) == carrying_more and offered(second).is_empty()
+  second.click("Choose differently")
+  expect offered(first) == student_bargains
+}
+
+test "Undo brings back a bargain, even after trying one of an example's" {
+  tab = shop_as("A student")
+  tab.click(carry_more)
+  tab.click(role(:link, "Programs"))
+  tab.click("A student")
+  tab.click(plug_in)
+  tab.click("Undo")
+  expect agreement(tab) == carrying_more
+}
+
+fn saved_student(budget: Int, compromise: Str = `"agreed":[]`) -> Text {
+  habits = `["tabs","office","calls","some_photos","commute","full_day"]`
+  "\{\"answers\":\{\"habits\":{habits},\"budget\":{budget}},{compromise}}"
+}
+
+test "an offer is a bargain only if its card was, even in a tab that missed a change of budget" {
+  tab = shop_as("A student")
+  tab.store(:local, "search", saved_student(700), is_heard: false)
+  tab.click(carry_more)
+  expect agreement(tab) == carrying_more
+  tab.click("Choose differently")
+  tab.store(:local, "search", saved_student(1200), is_heard: false)
+  tab.click(carry_more)
+  expect offered(tab) == student_bargains and tab.is_visible(unsuitable)
+}
+
+fn saved_bargain(feature: Str, concessions: [(Str, Int, Int)]) -> Text {
+  entries = concessions.map(it => "[\"{it.0}\",\{\"wished\":{it.1},\"accepted\":{it.2}}]")
+  "\"agreed\":[{entries.join(",")}],\"bargain_on\":\"{feature}\""
+}
+
+test "a saved compromise is a bargain only if it's marked as one" {
+  tab = open_tab("/?step=results")
+  marked = saved_student(1200, compromise: saved_bargain("weight", [("weight", 35, 36)]))
+  tab.store(:local, "search", marked)
+  expect agreement(tab) == carrying_more and not tab.is_visible(unsuitable)
+  tab.store(:local, "search", marked.replace(`,"bargain_on":"weight"`, ""))
+  expect offered(tab) == student_bargains and tab.is_visible(unsuitable)
+}
+
+test "a saved bargain that's malformed is set aside, and the answers are kept" {
+  compromise = each(
+    saved_bargain("battery", [("battery", 11, 9), ("memory", 10, 8)]),
+    saved_bargain("battery", [("weight", 35, 36)]),
+    saved_bargain("weight", [("weight", 35, Int.max_value())]),
+    saved_bargain("weight", [("weight", Int.max_value(), 36)]),
+    saved_bargain("battery", [("battery", 11, Int.min_value())]),
+  )
+
+  tab = open_blank_tab()
+  tab.store(:local, "search", saved_student(1200, compromise: compromise))
+  tab.visit("/?step=results")
+  expect offered(tab) == student_bargains and tab.is_visible(unsuitable)
+}
+
+// Each of these would save money, at the gentlest figure for its price.
+test "a saved bargain is set aside if its wish may not give, or not that far" {
+  (habits, concession) = each(
+    (`["small_games"]`, ("processor", 2, 1)),
+    (`["long_haul"]`, ("battery", 15, 10)),
+    (`["coding","flights"]`, ("memory", 10, 8)),
+  )
+
+  tab = open_tab("/?step=results")
+  compromise = saved_bargain(concession.0, [concession])
+  tab.store(:local, "search", "\{\"answers\":\{\"habits\":{habits}},{compromise}}")
+  expect agreement(tab).is_empty() and tab.is_visible(unsuitable)
 }

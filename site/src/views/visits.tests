@@ -1,6 +1,6 @@
 // What the page tests share.
 import json
-import test_tabs { BrowserTab, open_tab }
+import test_tabs { BrowserTab, open_tab, role }
 import ../rules/answers { Answers }
 import ../rules/search { Search }
 
@@ -10,4 +10,10 @@ pub fn open_with(step: Str, answers: Answers) -> BrowserTab {
   tab.store(:local, "search", json.encode(Search(answers)))
   tab.reload()
   tab
+}
+
+pub fn answer(tab: BrowserTab, step: Str, label: Str) {
+  tab.click(role(:link, step))
+  tab.click(label)
+  tab.click(role(:link, "Results"))
 }
