@@ -3,7 +3,7 @@ import fields
 import extra/data_table
 import ../rules/builds { tailor }
 import ../rules/catalog { catalog }
-import ../rules/compromises { shortfalls }
+import ../rules/compromises { Concession, shortfalls }
 import ../rules/features { Feature, Needs }
 import ../rules/laptops { Laptop, Specs }
 import ../state
@@ -16,10 +16,17 @@ pub Row is fields.Fields
 fn row_for(position: Int, needs: Needs) -> Row {
   laptop = catalog[position]
   build = tailor(laptop, needs)
-  missed = shortfalls(build, needs).map((feature, _) => feature.label.lower_ascii())
+  missed = shortfalls(build, needs).map((feature, given) => describe_miss(laptop, feature, given))
   fits = missed.is_empty()
   verdict = if fits { "Fits at {dollars(build.price())}" } else { "Misses on {listed(missed)}" }
   Row { position, name: laptop.name, base: laptop.base, fits, verdict }
+}
+
+// The table shows a laptop as it comes, so a miss that's only due to its upgrades gives the figure.
+fn describe_miss(laptop: Laptop, feature: Feature, given: Concession) -> Text {
+  word = feature.label.lower_ascii()
+  if not feature.is_met(laptop.base.amount(feature), given.wished) { return word }
+  "{word} ({measure(feature, given.accepted)} with upgrades)"
 }
 
 const measured: List<Feature> = [

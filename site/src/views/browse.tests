@@ -14,8 +14,16 @@ test "the catalog says what each laptop has, and why it does or doesn't fit" {
   // The Campus is third by price. It's light enough until it gets the larger battery.
   tab.click(css("th button", text: "From"))
   expect tab.texts(css("tbody tr:nth-child(3) td")) == [
-    "Penny Campus 14", "Misses on weight", "Capable", "Built-in", "8 GB to 16 GB", "256 GB to 1 TB",
-    "9 hours to 12 hours", "14-inch", "3.3 lb", "$549",
+    "Penny Campus 14",
+    "Misses on weight (3.6 lb with upgrades)",
+    "Capable",
+    "Built-in",
+    "8 GB to 16 GB",
+    "256 GB to 1 TB",
+    "9 hours to 12 hours",
+    "14-inch",
+    "3.3 lb",
+    "$549",
   ]
 }
 
@@ -25,4 +33,31 @@ test "a laptop that a compromise brought back fits" {
   tab.click("See how the rest of the catalog compares")
   expect tab.texts(css(".fits")) == ["Fits at $1,049"]
   expect tab.texts(css("tbody tr:first-child td")).has("14-inch optional true color with a pen")
+}
+
+fn verdict_for_student(name: Str, budget: u16) -> Text {
+  tab = open_with("catalog", Answers {
+    habits: [:tabs, :office, :calls, :some_photos, :commute, :full_day],
+    budget,
+  })
+
+  cells = tab.texts(css("td strong, .verdict"))
+  cells[(cells.find(name) else panic("there's no such laptop")) + 1]
+}
+
+test "a miss gives its figure only if the laptop is within the limit as it comes" {
+  (name, budget, verdict) = each(
+    ("Penny Campus 14", 1200, "Misses on weight (3.6 lb with upgrades)"),
+    ("Oakum Ledger 15", 1200, "Misses on weight"),
+    ("Oakum Tinker 14", 900, "Misses on budget ($979 with upgrades)"),
+    ("Oakum Tinker 14", 899, "Misses on budget ($979 with upgrades)"),
+    ("Oakum Tinker 14", 898, "Misses on budget"),
+    (
+      "Penny Campus 14",
+      600,
+      "Misses on weight (3.6 lb with upgrades) and budget ($679 with upgrades)",
+    ),
+  )
+
+  expect verdict_for_student(name, u16(budget)) == verdict
 }
