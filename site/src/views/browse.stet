@@ -79,9 +79,11 @@ view Range(laptop: Laptop, feature: Feature) {
       <small>" to {measure(feature, most)}"</small>
     }
     if feature == :screen {
-      if laptop.base.has_true_color { <small>" true color"</small> }
-      if laptop.upgrades.any(it => it.feature == :color) { <small>" optional true color"</small> }
-      if laptop.base.has_pen { <small>" with a pen"</small> }
+      if laptop.base.has_true_color { <small class="extra">" true color"</small> }
+      if laptop.upgrades.any(it => it.feature == :color) {
+        <small class="extra">" optional true color"</small>
+      }
+      if laptop.base.has_pen { <small class="extra">" with a pen"</small> }
     }
   </span>
 }

@@ -1,5 +1,6 @@
 import test_tabs { css }
 import ../rules/answers { Answers }
+import ../rules/habits { Habit }
 import ./visits { open_with }
 
 with test_tabs
@@ -60,4 +61,17 @@ test "a miss gives its figure only if the laptop is within the limit as it comes
   )
 
   expect verdict_for_student(name, u16(budget)) == verdict
+}
+
+test "weight and price are in sight at any width, even beside the longest verdicts" {
+  set_time_limit(120s)
+  var greedy = Answers { budget: 2100 }
+  for habit in Habit.all { greedy.choose(habit) }
+  tab = open_with("catalog", greedy)
+  for width in [360, 768, 769, 820, 1024, 1152] {
+    tab.resize(width, 1000)
+    expect not tab.overflows_horizontally(css(".laptops"))
+    expect not tab.overflows_horizontally(css("html"))
+    expect tab.is_visible("7.8 lb") and tab.is_visible("$2,599")
+  }
 }
