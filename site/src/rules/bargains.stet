@@ -1,10 +1,13 @@
 // When something fits, finds the small concessions that would let the buyer pay less.
 import ./answers { Answers }
-import ./builds { Build, is_lowest_price, lowest_price, on_sale }
+import ./builds { Build, can_be_met, is_lowest_price, lowest_price, on_sale }
+import ./completeness { are_alike }
 import ./compromises { Compromise, Concession, can_do_better }
 import ./features { Feature, Needs, including, without }
 import ./laptops { Laptop }
 import ./wishes { is_enough }
+
+part proofs/bargains
 
 // Ties between bargains go in this order.
 const negotiable: List<Feature> = [:memory, :storage, :battery, :screen, :weight]
@@ -13,7 +16,11 @@ const least_saving = 100
 // `price` is the lowest with the concession, and `usual_price` the lowest without it at any budget.
 pub data Bargain { key feature: Feature, given: Concession, price: Int, usual_price: Int }
 
-pub fn Bargain.saving(self) -> Int { @usual_price - @price }
+pub fn Bargain.saving(self) -> Int {
+  claim @price + result == @usual_price
+
+  @usual_price - @price
+}
 
 pub fn Bargain.compromise(self) -> Compromise {
   claim result.size == 1 and every feature: Feature {
@@ -26,7 +33,7 @@ pub fn Bargain.compromise(self) -> Compromise {
 }
 
 // The wish is one that may give, and this figure isn't too far from it.
-pub spec fn is_within_limits(feature: Feature, given: Concession, answers: Answers) -> Bool {
+spec fn is_within_limits(feature: Feature, given: Concession, answers: Answers) -> Bool {
   miss = if feature == :weight {
     given.accepted - given.wished
   } else {
@@ -57,18 +64,51 @@ fn is_small(feature: Feature, given: Concession, answers: Answers) -> Bool {
 // It's a small concession on one of these very wishes, both of its prices are true, it saves
 // something, and no gentler figure would get the same price.
 pub spec fn is_sound(bargain: Bargain, laptops: [Laptop], wishes: Needs, answers: Answers) -> Bool {
-  (feature, given) = (bargain.feature, bargain.given)
-  relaxed = including(wishes, feature, given.accepted)
-  wishes.get(feature) == given.wished
-    and is_within_limits(feature, given, answers)
-    and is_lowest_price(bargain.price, laptops, relaxed)
-    and is_lowest_price(bargain.usual_price, laptops, without(wishes, :price))
+  wishes.get(bargain.feature) == bargain.given.wished
+    and is_within_limits(bargain.feature, bargain.given, answers)
+    and has_lowest_price(bargain, laptops, wishes)
+    and is_lowest_at_any_budget(bargain.usual_price, laptops, wishes)
     and bargain.price < bargain.usual_price
     and every build: Build {
-      if laptops.has(build.laptop) and build.meets(relaxed) and build.price() == bargain.price {
-        build.amount(feature) == given.accepted
+      if laptops.has(build.laptop)
+          and bargain.lets_in(build, wishes)
+          and build.price() == bargain.price {
+        build.amount(bargain.feature) == bargain.given.accepted
       }
     }
+}
+
+pub spec fn has_lowest_price(bargain: Bargain, laptops: [Laptop], wishes: Needs) -> Bool {
+  (any build: Build {
+    laptops.has(build.laptop) and bargain.lets_in(build, wishes) and build.price() == bargain.price
+  })
+    and every build: Build {
+      if laptops.has(build.laptop) and bargain.lets_in(build, wishes) {
+        build.price() >= bargain.price
+      }
+    }
+}
+
+pub spec fn is_lowest_at_any_budget(price: Int, laptops: [Laptop], wishes: Needs) -> Bool {
+  (any build: Build {
+    laptops.has(build.laptop) and meets_all_but(build, wishes, :price) and build.price() == price
+  })
+    and every build: Build {
+      if laptops.has(build.laptop) and meets_all_but(build, wishes, :price) {
+        build.price() >= price
+      }
+    }
+}
+
+pub spec fn Bargain.lets_in(self, build: Build, wishes: Needs) -> Bool {
+  meets_all_but(build, wishes, @feature)
+    and @feature.is_met(build.amount(@feature), @given.accepted)
+}
+
+spec fn meets_all_but(build: Build, wishes: Needs, spared: Feature) -> Bool {
+  every feature, limit in wishes {
+    feature == spared or feature.is_met(build.amount(feature), limit)
+  }
 }
 
 // Prices a concession that's been agreed to, or returns none if it has to be set aside. Unlike one
@@ -96,8 +136,19 @@ pub fn appraise(
 
   if wishes.get(feature) != given.wished or not is_small(feature, given, answers) { return none }
   relaxed = including(copy wishes, feature, given.accepted)
+  at_any_budget = without(copy wishes, :price)
+  prove every build: Build {
+    build.meets(relaxed)
+      == (meets_all_but(build, wishes, feature)
+        and feature.is_met(build.amount(feature), given.accepted))
+  }
+
+  prove every build: Build {
+    build.meets(at_any_budget) == meets_all_but(build, wishes, :price)
+  }
+
   price = try lowest_price(laptops, relaxed)
-  usual_price = try lowest_price(laptops, without(copy wishes, :price))
+  usual_price = try lowest_price(laptops, at_any_budget)
   at_that_price = including(relaxed, :price, price)
   if price >= usual_price or can_do_better(laptops, at_that_price, feature, given.accepted) {
     return none
@@ -107,27 +158,51 @@ pub fn appraise(
 }
 
 // The build meets every wish but this one, which it misses by no more than a bargain may.
-pub spec fn is_near_miss(build: Build, feature: Feature, wishes: Needs, answers: Answers) -> Bool {
+spec fn is_near_miss(build: Build, feature: Feature, wishes: Needs, answers: Answers) -> Bool {
   wishes.get(feature) is some(wished)
     and is_within_limits(feature, Concession { wished, accepted: build.amount(feature) }, answers)
-    and build.meets(without(wishes, feature))
+    and meets_all_but(build, wishes, feature)
+}
+
+// Something meets every wish, but this near miss costs at least $100 less than anything that does.
+pub spec fn would_save(
+  build: Build,
+  feature: Feature,
+  laptops: [Laptop],
+  wishes: Needs,
+  answers: Answers,
+) -> Bool {
+  opaque
+
+  laptops.has(build.laptop)
+    and is_near_miss(build, feature, wishes, answers)
+    and can_be_met(laptops, wishes)
+    and every rival: Build {
+      if laptops.has(rival.laptop) and rival.meets(wishes) { rival.price() - build.price() >= 100 }
+    }
+}
+
+pub spec fn is_worth_offering(
+  bargain: Bargain,
+  laptops: [Laptop],
+  wishes: Needs,
+  answers: Answers,
+) -> Bool {
+  opaque
+
+  is_sound(bargain, laptops, wishes, answers)
+    and is_lowest_price(bargain.usual_price, laptops, wishes)
+    and bargain.usual_price - bargain.price >= 100
 }
 
 // Returns each wish's bargain, largest saving first. There are none unless something fits.
 pub fn find_bargains(laptops: [Laptop], wishes: Needs, answers: Answers) -> List<Bargain> {
-  claim every bargain in result {
-    is_sound(bargain, laptops, wishes, answers)
-      and lowest_price(laptops, wishes) == bargain.usual_price
-      and bargain.usual_price - bargain.price >= 100
-  }
+  claim every bargain in result { is_worth_offering(bargain, laptops, wishes, answers) }
 
   // None is missed, and each saves as much as any concession on its wish could.
   claim every feature: Feature {
     every build: Build {
-      if laptops.has(build.laptop)
-          and is_near_miss(build, feature, wishes, answers)
-          and lowest_price(laptops, wishes) is some(usual_price)
-          and usual_price - build.price() >= 100 {
+      if would_save(build, feature, laptops, wishes, answers) {
         any bargain in result {
           bargain.feature == feature and bargain.price <= build.price()
         }
@@ -135,14 +210,19 @@ pub fn find_bargains(laptops: [Laptop], wishes: Needs, answers: Answers) -> List
     }
   }
 
+  claim every bargain in result {
+    any build: Build { would_save(build, bargain.feature, laptops, wishes, answers) }
+  }
+
   claim result.all_distinct(it => it.feature)
 
   // If anything is within the budget, the cheapest at any budget is too.
   usual_price = lowest_price(laptops, wishes) else return []
   builds = on_sale(laptops)
-  negotiable
-    .filter_map(it => best_bargain(it, builds, wishes, answers, usual_price))
-    .sorted_by(it => it.price)
+  found =
+    negotiable.filter_map(it => best_bargain(it, builds, wishes, answers, usual_price, laptops))
+  prove found.all_distinct(it => it.feature)
+  found.sorted_by(it => it.price)
 }
 
 fn best_bargain(
@@ -151,7 +231,22 @@ fn best_bargain(
   wishes: Needs,
   answers: Answers,
   usual_price: Int,
+  _laptops: [Laptop],
 ) -> Bargain? {
+  proved require are_all_on_sale(builds, _laptops)
+    and is_lowest_price(usual_price, _laptops, wishes)
+  claim if result is some(bargain) {
+    bargain.feature == feature
+      and is_worth_offering(bargain, _laptops, wishes, answers)
+      and any build: Build { would_save(build, feature, _laptops, wishes, answers) }
+  }
+
+  claim every build: Build {
+    if would_save(build, feature, _laptops, wishes, answers) {
+      result is some(bargain) and bargain.price <= build.price()
+    }
+  }
+
   wished = try wishes.get(feature)
   others = without(copy wishes, feature)
   near_misses = builds.filter(it => {
@@ -159,8 +254,16 @@ fn best_bargain(
       and it.meets(others)
   })
 
+  prove every build in builds {
+    near_misses.has(build) == is_near_miss(build, feature, wishes, answers)
+  }
+
+  proof no_near_miss_is_lost(near_misses, builds, feature, _laptops, wishes, answers)
   best = try near_misses.min_by(it => (it.price(), (it.amount(feature) - wished).abs()))
   if usual_price - best.price() < least_saving { return none }
   given = Concession { wished, accepted: best.amount(feature) }
-  Bargain { feature, given, price: best.price(), usual_price }
+  bargain = Bargain { feature, given, price: best.price(), usual_price }
+  prove would_save(best, feature, _laptops, wishes, answers)
+  proof unbeaten_is_sound(bargain, best, _laptops, wishes, answers)
+  bargain
 }

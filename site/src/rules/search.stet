@@ -2,16 +2,21 @@
 // compromise that they've agreed to, if any.
 import json { Json }
 import ./answers { Answers }
-import ./bargains { Bargain, appraise, find_bargains, is_near_miss, is_sound }
-import ./builds { Build, anything_fits, is_lowest_price, is_needed, lowest_price }
+import ./bargains {
+  Bargain, appraise, find_bargains, has_lowest_price, is_lowest_at_any_budget, is_sound,
+  is_worth_offering, would_save,
+}
+import ./builds { Build, anything_fits, is_lowest_price, is_needed }
 import ./clashes { find_clashes }
 import ./compromises { Compromise, is_fair, meets_firm, offers, relax, spares, suits }
-import ./features { Feature, Needs, without }
+import ./features { Feature, Needs }
 import ./habits { Habit }
 import ./laptops { Laptop }
 import ./picks { Merit, Pick, recommend }
 import ./receipts { Line, is_in_proportion, is_traced, itemize }
 import ./wishes { is_enough, needs_from, wish_for }
+
+part proofs/search
 
 pub type Search {
   pub readonly answers: Answers = Answers {},
@@ -137,6 +142,7 @@ pub fn Search.recommendations(self, laptops: [Laptop]) -> List<Recommendation> {
   claim result.map(it => Pick { build: it.build, merits: it.merits })
     == recommend(laptops, @needs())
   claim result.is_empty() == not anything_fits(laptops, @needs())
+  claim if result.first() is some(first) { is_lowest_price(first.price, laptops, @needs()) }
   claim every shown in result {
     laptops.has(shown.build.laptop) and @is_honored_by(shown.build)
   }
@@ -259,23 +265,18 @@ pub fn Search.compromises(self, laptops: [Laptop]) -> List<Compromise> {
 }
 
 pub fn Search.bargains(self, laptops: [Laptop]) -> Bargains {
-  // Agreeing lowers the cheapest recommendation by exactly the saving, and passes the review.
-  claim every bargain in result.offered {
-    @recommendations(laptops).first()?.price == bargain.usual_price
-      and @preview(bargain.compromise(), laptops).first()?.price == bargain.price
-      and bargain.saving() == bargain.usual_price - bargain.price >= 100
-  }
-
   claim every bargain in result.offered {
     @agreed.is_empty()
       and not @firm.has(bargain.feature)
-      and is_sound(bargain, laptops, @wishes(), @answers)
+      and is_worth_offering(bargain, laptops, @wishes(), @answers)
   }
 
   // No bargain is missed, and nor is a larger saving on the same wish.
   claim every feature: Feature {
     every build: Build {
-      if @could_save_with(build, feature, laptops) and not @firm.has(feature) {
+      if @agreed.is_empty()
+          and not @firm.has(feature)
+          and would_save(build, feature, laptops, @wishes(), @answers) {
         any bargain in result.offered {
           bargain.feature == feature and bargain.price <= build.price()
         }
@@ -284,24 +285,35 @@ pub fn Search.bargains(self, laptops: [Laptop]) -> Bargains {
   }
 
   claim every feature: Feature {
-    result.features.has(feature) == any build: Build { @could_save_with(build, feature, laptops) }
+    result.features.has(feature)
+      == (@agreed.is_empty()
+        and any build: Build { would_save(build, feature, laptops, @wishes(), @answers) })
   }
 
   claim result.offered.all_distinct(it => it.feature)
 
-  found = if @agreed.is_empty() { find_bargains(laptops, @wishes(), @answers) } else { [] }
+  if not @agreed.is_empty() { return Bargains { features: [], offered: [] } }
+  found = find_bargains(laptops, @wishes(), @answers)
   Bargains {
     features: found.map(it => it.feature),
     offered: found.filter(it => not @firm.has(it.feature)),
   }
 }
 
-spec fn Search.could_save_with(self, build: Build, feature: Feature, laptops: [Laptop]) -> Bool {
-  @agreed.is_empty()
-    and laptops.has(build.laptop)
-    and is_near_miss(build, feature, @wishes(), @answers)
-    and lowest_price(laptops, @wishes()) is some(usual_price)
-    and usual_price - build.price() >= 100
+// Agreeing to an offered bargain lowers the cheapest recommendation from its one price to the
+// other, and the review doesn't take that away again.
+pub proof fn saving_is_true(search: Search, bargain: Bargain, agreeing: Search, laptops: [Laptop]) {
+  require search.bargains(laptops) returns _ and search.bargains(laptops).offered.has(bargain)
+  require agreeing == Search { ..search, agreed: bargain.compromise(), bargain_on: bargain.feature }
+  claim if search.recommendations(laptops) returns shown {
+    shown.first()?.price == bargain.usual_price
+  }
+
+  claim if agreeing.recommendations(laptops) returns shown { shown.first()?.price == bargain.price }
+  claim agreeing.has_struck(bargain, laptops)
+
+  nothing_is_relaxed(bargain.usual_price, laptops, search.wishes(), search.agreed)
+  bargain_sets_the_price(bargain, laptops, agreeing.wishes(), agreeing.agreed)
 }
 
 // Returns the bargain that's been agreed to, with its prices for the current answers.
@@ -311,8 +323,10 @@ pub fn Search.agreed_bargain(self, laptops: [Laptop]) -> Bargain? {
   // The saving that the buyer is told of is true, whatever has become of their budget.
   claim if result is some(bargain) {
     @recommendations(laptops).first()?.price == bargain.price
-      and is_lowest_price(bargain.usual_price, laptops, without(@wishes(), :price))
+      and is_lowest_at_any_budget(bargain.usual_price, laptops, @wishes())
       and bargain.price < bargain.usual_price
+  } by {
+    if result is some(bargain) { bargain_sets_the_price(bargain, laptops, @wishes(), @agreed) }
   }
 
   feature = try @bargain_on
