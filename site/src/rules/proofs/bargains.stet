@@ -27,8 +27,6 @@ proof fn twins_miss_alike(
   claim ours.price() == theirs.price() and ours.amount(feature) == theirs.amount(feature)
   claim is_near_miss(ours, feature, wishes, answers)
     == is_near_miss(theirs, feature, wishes, answers)
-
-  prove ours.amount(:price) == theirs.amount(:price)
 }
 
 spec fn are_all_on_sale(builds: [Build], laptops: [Laptop]) -> Bool {
@@ -70,19 +68,6 @@ proof fn budget_hides_nothing_cheaper(price: Int, laptops: [Laptop], wishes: Nee
   claim is_lowest_at_any_budget(price, laptops, wishes)
 }
 
-proof fn newcomer_is_near_miss(
-  build: Build,
-  feature: Feature,
-  given: Concession,
-  wishes: Needs,
-  answers: Answers,
-) {
-  require wishes.get(feature) == given.wished and is_within_limits(feature, given, answers)
-  require meets_all_but(build, wishes, feature)
-    and feature.is_met(build.amount(feature), given.accepted)
-  claim build.meets(wishes) or is_near_miss(build, feature, wishes, answers)
-}
-
 proof fn unbeaten_is_sound(
   bargain: Bargain,
   best: Build,
@@ -100,9 +85,6 @@ proof fn unbeaten_is_sound(
   claim is_sound(bargain, laptops, wishes, answers)
 
   budget_hides_nothing_cheaper(bargain.usual_price, laptops, wishes)
-  prove every build: Build {
-    if settles_for(bargain, build, wishes, answers) { bargain.lets_in(build, wishes) }
-  }
 
   prove every build: Build {
     if laptops.has(build.laptop)
@@ -110,7 +92,5 @@ proof fn unbeaten_is_sound(
         and build.price() <= bargain.price {
       build.price() == bargain.price and build.amount(bargain.feature) == bargain.given.accepted
     }
-  } by {
-    newcomer_is_near_miss(build, bargain.feature, bargain.given, wishes, answers)
   }
 }
