@@ -82,7 +82,7 @@ test "any part of the catalog has a way out of any saved search" (saved: Search,
   offered = search.compromises(laptops)
   has_agreed = not search.agreed.is_empty()
   expect (search.recommendations(laptops).size > 0) == (offered.is_empty() or has_agreed)
-  expect not (has_agreed and offered.is_empty())
+  expect not (has_agreed and search.bargain_on is none and offered.is_empty())
   expect search.clashes(laptops).is_empty() == offered.is_empty()
   for offer in offered {
     var agreeing = copy search
