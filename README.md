@@ -32,19 +32,23 @@ A concession *lets down* an answer that, by itself and with the system's share, 
 | If the catalog's names all differ, no laptop is recommended twice, and the lightest match and the longest lasting are both there. | picks.stet |
 | No laptop meets all the wishes in a clash, but one would if any of them were left out. Every clash is found, so a buyer who's recommended nothing has one to see, unless the catalog is empty. | clashes.stet, search.stet |
 | That buyer is also offered a compromise, unless no laptop meets the wishes that are marked as firm. | search.stet |
-| Each offer brings back at least one laptop, leaves the firm wishes alone, and only loosens the others. It gives up no more than it has to: take back any of one concession, and nothing fits. | search.stet, compromises.stet |
+| Each such offer brings back at least one laptop, leaves the firm wishes alone, and only loosens the others. It gives up no more than it has to: take back any of one concession, and nothing fits. | search.stet, compromises.stet |
 | The list of answers that a concession lets down has each of them once, and no other. | compromises.stet |
 | A new search has no compromise, and agreeing is the only edit that puts one in place. Any other keeps it whole or clears it. Only ticking or unticking edits which wishes are firm. | search.stet |
 | A recommendation is enough for each answer by itself, unless the compromise lets that answer down. Whatever edits follow, a compromise only lets down answers that were already chosen when the buyer agreed to it. | search.stet |
 | A change of answers sets a compromise aside exactly when it lets down a new answer, or fails the review. | search.stet |
-| A review sets a compromise aside exactly when it doesn't loosen today's wishes, isn't enough, or gives up more than it has to. The answers stay. | search.stet |
+| A review sets aside a compromise that isn't a bargain exactly when it doesn't loosen today's wishes, isn't enough, or gives up more than it has to. The answers stay. | search.stet |
+| A bargain is only offered when something meets every wish and nothing is agreed. It's on a wish that isn't ticked, keeps to the limits under "Bargains" below, and saves $100 or more. No wish has two. | bargains.stet, search.stet |
+| A saving is true to the dollar: with the bargain in place, the cheapest recommendation is lower by exactly that much, and the review keeps it. No gentler figure gets that price. | bargains.stet, search.stet |
+| No bargain is missed: if the rules allow one for a wish that isn't ticked, it's offered, and no other figure that they allow saves more. The wishes that get a tick are just those with a bargain. | bargains.stet, search.stet |
+| A review keeps a bargain exactly when it's on one of today's wishes and within the limits, a laptop fits with it, it costs less than the cheapest that would fit without it at any budget, and no gentler figure gets its price. Its saving is then true of the current answers. | bargains.stet, search.stet |
 
-The compiler also checks that nothing on the page but an offer's card can agree to a compromise (site/src/app.stet). A laptop's type rules out a larger upgrade that costs or weighs less than a smaller one of the same part.
+The compiler also checks that nothing on the page but an offer's or a bargain's card can agree to a compromise (site/src/app.stet). A laptop's type rules out a larger upgrade that costs or weighs less than a smaller one of the same part.
 
 ## Where the proofs stop
 
 - They take the tables as given: which question each habit answers and what it demands, what the system takes, what each laptop has, and the two lookups that read them (`Habit.demand` and `Specs.amount`).
-- They can't tell who wrote a saved search. Its answers are taken at their word, and a compromise that passes the review counts as the buyer's choice.
+- They can't tell who wrote a saved search. Its answers are taken at their word, and a compromise that passes the review counts as the buyer's choice, as does its mark as a bargain.
 - They cover edits to a search, and not putting another in its place, as loading and Undo do.
 - They don't rule out a panic. Any overflow or index that isn't proved safe is checked at run time.
 
@@ -53,10 +57,11 @@ The compiler also checks that nothing on the page but an offer's card can agree 
 - That the page reviews the compromise as it loads and when another tab saves, and gives notice when one is set aside.
 - That it keeps a saved search to one answer for each question that takes one.
 - That an offer's button agrees to the offer on its card, for the answers in view, and leads to the laptops shown there, and that Undo brings back the buyer's own search.
+- That a bargain's button agrees to it as a bargain and an offer's doesn't, and the order of the bargains, which is compared with a slow model.
 - That a concession's words name the answers that it lets down, in the order of the questions.
 - Which clashes and compromises are shown when there are too many, which laptops fill the spare places, and the order of them all, apart from the cheapest laptop.
 - That this catalog's names all differ, that the two lookups read their tables rightly, that no habit demands a price, and that no saved search causes a panic.
-- Everything that's drawn, along with saving, two tabs at once, and fitting a phone.
+- Everything that's drawn, along with saving, two tabs at once, the catalog's verdicts, and fitting a phone or a tablet.
 
 What each habit demands (habits.stet) and how much each concession hurts (compromises.stet) are our own rough estimates. Nothing checks them against real laptops.
 
@@ -69,6 +74,7 @@ What each habit demands (habits.stet) and how much each concession hurts (compro
 - Once agreed, a bargain is the search's one compromise, and "You agreed to" gives its saving for the current answers. It stays if that drops under $100, or if the budget drops so that nothing would fit without it.
 - It's set aside whole, with a notice, exactly when its wish changes, it lets down a newly chosen answer, no laptop fits with it, it saves nothing, nothing would fit without it at any price, or a gentler figure would get the same lowest price. So is a saved one that breaks the limits on which wish may give, and how far.
 - A compromise that was agreed because nothing fitted never turns into a bargain, nor a bargain into one of those. A saved compromise is only a bargain if it's marked as one.
+- If another tab has changed the answers unseen, a pressed card still counts as what it showed, a bargain or not, and is reviewed by those rules. A bargain that stays gives its saving for the new answers.
 
 ## Choices that the brief left open
 
@@ -79,7 +85,7 @@ What each habit demands (habits.stet) and how much each concession hurts (compro
 - There's one compromise at a time, though it may touch several wishes. One that was agreed because nothing fitted is set aside, with a notice, if it lets down a newly chosen answer, if a wish that it relaxed changes, if it's no longer enough, or if it now gives up more than it has to. It's never trimmed to fit, since the buyer didn't choose the trimmed one. A saved compromise gets the same review, and counts as agreed for all the answers that are saved with it.
 - An answer that's dropped and chosen again counts as new. So does one from another tab that this tab hadn't heard of when the offer was pressed.
 - A compromise that's set aside has no Undo. If the same offer is made again, the buyer may agree to it, and then it stays.
-- No compromise is too large to offer. Instead, a processor, graphics or memory concession names each answer that it lets down, in the order of the questions, both on the offer and under "You agreed to".
+- When nothing fits, no compromise is too large to offer. Instead, a processor, graphics or memory concession names each answer that it lets down, in the order of the questions, both on the offer and under "You agreed to".
 - An example and Start over each replace the search. Undo brings back the buyer's own answers, compromise and ticks, even after several of them in a row. It's on offer until it's dismissed, the page is reloaded, an answer changes or another tab saves. Agreeing to a compromise, "Choose differently" and the "won't budge" ticks leave it on offer.
 - A saved search that can't be read starts afresh, with no notice. If one has two answers to a question that takes one, the later one stays.
 - A skipped question adds no need. The answers, the compromise and the "won't budge" ticks are saved in the browser. A tick stays on its feature, such as the budget, when the figure changes.
