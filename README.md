@@ -13,6 +13,10 @@ It's written in Stet, whose pages are experimental. It needs Node 22.15 or later
     stet test           # runs the tests, a few of which need Chromium
     stet release        # writes it to site/dist, to be served at the top of a site
 
+## An open question for the owner
+
+**Should a receipt's shares still add up when rounding says otherwise?** Each share is meant to be rounded to the nearest $5, but the brief traces every dollar of an upgrade to an answer, and sometimes both can't hold. With the student's bargain "Carry 3.6 lb", $80 of memory would be shown as $55, $15 and $15. We've kept the sum, so it's shown as $50, $15 and $15. "Shares" below has the rule.
+
 ## What's proved
 
 These hold for any answers, any saved compromise and any catalog, for calls that return. The files are in site/src/rules/.
@@ -65,6 +69,13 @@ The compiler also checks that nothing on the page but an offer's or a bargain's 
 
 What each habit demands (habits.stet) and how much each concession hurts (compromises.stet) are our own rough estimates. Nothing checks them against real laptops.
 
+## Shares
+
+- An upgrade's price is split among the answers that set the need. An answer's *exact part* is the price, times what it demands, over what they all demand. It isn't what you'd save by dropping that answer.
+- Its *share* is that part to the nearest $5, and halfway goes up. A share of $0 is left off the receipt, though its answer is still named under "What you need". No other figure is rounded.
+- The shares always add up to the upgrade's price. If rounding leaves them over or under it, as few as possible are rounded the other way, starting with the one that rounding moved furthest in that direction. A tie falls to the answer that demands most, and then to the first in the order of the questions. So two answers that demand the same can be shown $5 apart.
+- Every upgrade in this catalog costs a multiple of $5. If one didn't, one of its shares would take the odd dollars.
+
 ## Bargains
 
 - A *bargain* is a compromise on exactly one wish: memory, storage, battery, screen size or weight. Its figure misses the wish by at most a fifth of the wished figure, and a memory bargain never lets down an answer.
@@ -79,7 +90,6 @@ What each habit demands (habits.stet) and how much each concession hurts (compro
 ## Choices that the brief left open
 
 - Memory is 4 GB for the system, plus either the programs that are open together or the hungriest single one, whichever is more. A game runs alone. Storage is 60 GB plus everything.
-- An upgrade's price is split among the answers that set the need, by how much each asks for. A share isn't what you'd save by dropping that answer.
 - Larger batteries and graphics cards add weight, which counts against the limit.
 - The cheapest, the lightest and the longest lasting are recommended. If one laptop is several of those, the cheapest of the rest fill in.
 - There's one compromise at a time, though it may touch several wishes. One that was agreed because nothing fitted is set aside, with a notice, if it lets down a newly chosen answer, if a wish that it relaxed changes, if it's no longer enough, or if it now gives up more than it has to. It's never trimmed to fit, since the buyer didn't choose the trimmed one. A saved compromise gets the same review, and counts as agreed for all the answers that are saved with it.
