@@ -27,13 +27,13 @@ test "a card has the upgraded parts, and traces each of their dollars to an answ
   expect tab.texts(css("article:first-child .entry, article:first-child li")) == [
     "Base model $899",
     "32 GB of memory +$130",
-    "$34 for dozens of tabs",
-    "$44 for photo editing",
-    "$52 for programming",
+    "$35 for dozens of tabs",
+    "$45 for photo editing",
+    "$50 for programming",
     "1 TB of storage +$90",
     "$5 for photo editing",
-    "$11 for programming",
-    "$74 for the family archive",
+    "$10 for programming",
+    "$75 for the family archive",
     "13 hours of battery +$80",
     "$80 for a day unplugged",
     "Total $1,199",
