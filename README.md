@@ -30,7 +30,9 @@ A concession *lets down* an answer that, by itself and with the system's share, 
 | A recommendation meets every need, unless the buyer agreed to relax that very need, and then it meets what they agreed to. | search.stet |
 | The price is exactly the base price plus the listed upgrades. | search.stet |
 | An upgrade is only added if the base model falls short of what the answers call for, and it's the smallest that will do. No compromise can raise a need. | search.stet, compromises.stet |
-| An upgrade's shares add up to its price. Each answer that sets the need has one, within a dollar of its part of the demand, and no other answer has. | receipts.stet, wishes.stet |
+| An upgrade's shares add up to its price, and none is $0. Only answers that set the need have one, and none has two. | receipts.stet, wishes.stet |
+| Counting a share that's left off as $0, none is out by $5 or more from its exact part, and an answer that demands more never has a smaller share than one that demands less. | receipts.stet |
+| A share is its exact part to the nearest $5, with halfway going up. It's only higher if those nearest figures come to less than the price, and only lower if they come to more. If the price is a multiple of $5, so is every share. | receipts.stet |
 | If any way of ordering a laptop would fit, the one that's tried fits too, and costs no more. So "nothing fits" is never a miss. | completeness.stet, builds.stet |
 | Three laptops are recommended, or all that fit if there are fewer. The first is the cheapest way to meet the needs. No match beats one at a merit that it's given, such as "Lightest". | picks.stet |
 | If the catalog's names all differ, no laptop is recommended twice, and the lightest match and the longest lasting are both there. | picks.stet |
@@ -62,6 +64,7 @@ The compiler also checks that nothing on the page but an offer's or a bargain's 
 - That it keeps a saved search to one answer for each question that takes one.
 - That an offer's button agrees to the offer on its card, for the answers in view, and leads to the laptops shown there, and that Undo brings back the buyer's own search.
 - That a bargain's button agrees to it as a bargain and an offer's doesn't, and the order of the bargains, which is compared with a slow model.
+- Which shares are rounded the other way when the nearest figures don't add up, which is compared with a slow model, and that shares are listed in the order of the questions.
 - That a concession's words name the answers that it lets down, in the order of the questions.
 - Which clashes and compromises are shown when there are too many, which laptops fill the spare places, and the order of them all, apart from the cheapest laptop.
 - That this catalog's names all differ, that the two lookups read their tables rightly, that no habit demands a price, and that no saved search causes a panic.

@@ -5,6 +5,8 @@ import ./habits { Habit }
 import ./laptops { Price, Upgrade }
 import ./wishes { wish_for }
 
+part proofs/receipts
+
 // What a habit demands is a rough estimate, so its share is given to this many dollars.
 const round_figure = 5
 
@@ -50,18 +52,36 @@ spec fn shown_for(habit: Habit, shares: [Share]) -> Int {
 spec fn is_fair_split(parts: [Int], price: Int, weights: [Int]) -> Bool {
   opaque
 
+  parts.size == weights.size
+    and is_within_five(parts, price, weights)
+    and follows_demand(parts, weights)
+    and is_rounded(parts, price, weights.map(it => nearest_five(price * it, weights.sum())))
+}
+
+// No part is out by $5 or more.
+spec fn is_within_five(parts: [Int], price: Int, weights: [Int]) -> Bool {
   whole = weights.sum()
-  nearest = weights.map(it => nearest_five(price * it, whole))
-  parts.size == weights.size and every at, part in parts {
-    // It's out by less than $5, and is no smaller than the part of anything that demands less.
+  every at, part in parts {
     (part - 5) * whole < price * weights[at] < (part + 5) * whole
-      and (every other in 0..parts.size {
-        if weights[other] < weights[at] { parts[other] <= part }
-      })
-      // It's a round figure if the price is, and only leaves the nearest to make the sum right.
-      and (if price % 5 == 0 { part % 5 == 0 })
-      and (if part > nearest[at] { nearest.sum() < price })
-      and (if part < nearest[at] { nearest.sum() > price })
+  }
+}
+
+// Whatever demands more never has a smaller part.
+spec fn follows_demand(parts: [Int], weights: [Int]) -> Bool {
+  every more in 0..parts.size {
+    every less in 0..parts.size {
+      if weights[more] > weights[less] { parts[more] >= parts[less] }
+    }
+  }
+}
+
+// A part is only above its nearest figure if those come to less than the price, and only below it
+// if they come to more. It's a round figure if the price is.
+spec fn is_rounded(parts: [Int], price: Int, nearest: [Int]) -> Bool {
+  every at, part in parts {
+    (part <= nearest[at] or nearest.sum() < price)
+      and (part >= nearest[at] or nearest.sum() > price)
+      and (part % 5 == 0 or price % 5 != 0)
   }
 }
 
@@ -83,7 +103,11 @@ fn line_for(upgrade: Upgrade, answers: Answers) -> Line {
   weights = wish.reasons.map(it => Int(it.demand(upgrade.feature)))
   parts = split(upgrade.price, weights)
   shares = List.filled_by(parts.size, i => Share { habit: wish.reasons[i], dollars: parts[i] })
-  Line { upgrade, shares: shares.filter(it => it.dollars > 0) }
+  shown = shares.filter(it => it.dollars > 0)
+  prove every at, habit in wish.reasons { shown_for(habit, shown) == parts[at] }
+  prove wish.reasons.map(it => shown_for(it, shown)) == parts
+  proof filtering_keeps_order(shares, wish.reasons, shown)
+  Line { upgrade, shares: shown }
 }
 
 // Splits a price in proportion to the weights, in round figures. If the nearest ones don't add up
@@ -94,20 +118,60 @@ fn split(price: Price, weights: [Int]) -> List<Int> {
   claim every part in result { part >= 0 }
   claim is_fair_split(result, price, weights)
 
-  whole = weights.sum()
-  var parts = weights.map(weight => rounded(price * weight, whole))
+  var parts = nearest_parts(price, weights)
+  spec nearest = parts
   while parts.sum() != price {
+    invariant parts.size == weights.size and every part in parts { part >= 0 }
+    invariant is_within_five(parts, price, weights) and follows_demand(parts, weights)
+    invariant is_rounded(parts, price, nearest)
+    invariant min(nearest.sum(), price) <= parts.sum() <= max(nearest.sum(), price)
+    invariant parts.sum() == price or every part in parts { part % 5 == 0 }
+
+    proof round_figures_add_up(parts)
     step = (price - parts.sum()).clamp(-round_figure, round_figure)
-    shortfalls = List.filled_by(parts.size, i => price * weights[i] - parts[i] * whole)
-    at = List.filled_by(parts.size, i => i).max_by(i => (shortfalls[i] * step, weights[i]))
-      else never
-    parts[at] += step
+    parts[first_to_move(parts, price, weights)] += step
   }
 
   parts
 }
 
-// The round figure that's nearest to `top / bottom`. Halfway goes up.
-fn rounded(top: Int, bottom: Int) -> Int {
-  (2 * top + round_figure * bottom) / (2 * round_figure * bottom) * round_figure
+// Rounds each exact part to the nearest round figure. Halfway goes up.
+fn nearest_parts(price: Price, weights: [Int]) -> List<Int> {
+  proved require not weights.is_empty() and every weight in weights { weight > 0 }
+  claim result == weights.map(it => nearest_five(price * it, weights.sum()))
+  claim every part in result { part >= 0 and part % 5 == 0 }
+  claim is_within_five(result, price, weights) and follows_demand(result, weights)
+
+  unit = round_figure * weights.sum()
+  weights.map(weight => (2 * price * weight + unit) / (2 * unit) * round_figure)
+}
+
+// Finds the part that was rounded down furthest if the parts fall short of the price, and otherwise
+// the one that was rounded up furthest. A tie falls to the largest weight, and then to the first.
+fn first_to_move(parts: [Int], price: Price, weights: [Int]) -> Int {
+  proved require not weights.is_empty() and every weight in weights { weight > 0 }
+  proved require parts.size == weights.size and parts.sum() != price
+  claim 0 <= result < parts.size
+  claim if parts.sum() < price {
+    parts[result] * weights.sum() < price * weights[result] and every at, part in parts {
+      if weights[at] > weights[result] { part > parts[result] }
+    }
+  }
+
+  claim if parts.sum() > price {
+    parts[result] * weights.sum() > price * weights[result] and every at, part in parts {
+      if weights[at] < weights[result] { part < parts[result] }
+    }
+  }
+
+  whole = weights.sum()
+  is_short = parts.sum() < price
+  errors = List.filled_by(parts.size, at => {
+    shortfall = price * weights[at] - parts[at] * whole
+    if is_short { shortfall } else { -shortfall }
+  })
+
+  proof sums_compare(parts, whole, weights, price)
+  proof sums_compare(weights, price, parts, whole)
+  List.filled_by(parts.size, at => at).max_by(at => (errors[at], weights[at])) else never
 }
