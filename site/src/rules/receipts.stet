@@ -123,6 +123,8 @@ fn split(price: Price, weights: [Int]) -> List<Int> {
   while parts.sum() != price {
     invariant parts.size == weights.size and every part in parts { part >= 0 }
     invariant is_within_five(parts, price, weights) and follows_demand(parts, weights)
+
+    // Every step goes toward the price, and only the last can be less than a round figure.
     invariant is_rounded(parts, price, nearest)
     invariant min(nearest.sum(), price) <= parts.sum() <= max(nearest.sum(), price)
     invariant parts.sum() == price or every part in parts { part % 5 == 0 }
