@@ -62,3 +62,14 @@ test "a split agrees with dealing out the price" (price: Price, first: u8, other
   charged = each(price, max(5, price - price % 5))
   expect split(charged, weights) == dealt_out(charged, weights)
 }
+
+test "the buyer who chooses every program gets receipts that add up" {
+  programs = Habit.all.filter(it => it.topic == :programs)
+  answers = Answers { habits: programs + [:big_games, :raw_photos], run_alone: [:modeling, :data] }
+  lines = itemize(tailor(named("Oakum Anvil 16"), needs_from(answers)), answers)
+
+  // The nearest figures fall $5 short twice, so $71.49 and $26.97 go up. Office work's $1.80 goes.
+  expect lines.map(
+    line => "{line.upgrade.price}: {line.shares.map(it => "{it.dollars}").join(" ")}"
+  ) == ["650: 650", "280: 5 25 5 5 5 30 35 35 75 60", "480: 5 10 30 70 20 20 20 90 215"]
+}
