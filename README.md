@@ -76,6 +76,7 @@ What each habit demands (habits.stet) and how much each concession hurts (compro
 
 - An upgrade's price is split among the answers that set the need. An answer's *exact part* is the price, times what it demands, over what they all demand. It isn't what you'd save by dropping that answer.
 - Its *share* is that part to the nearest $5, and halfway goes up. A share of $0 is left off the receipt, though its answer is still named under "What you need". No other figure is rounded.
+- Under "What you need", a relaxed need says that it's a compromise, in place of naming its answers. It names them as well if a receipt has left one of them off that part's upgrade.
 - The shares always add up to the upgrade's price. If rounding leaves them over or under it, as few as possible are rounded the other way, starting with the one that rounding moved furthest in that direction. A tie falls to the answer that demands most, and then to the first in the order of the questions. So two answers that demand the same can be shown $5 apart.
 - Every upgrade in this catalog costs a multiple of $5. If one didn't, one of its shares would take the odd dollars.
 

@@ -1,5 +1,6 @@
 import test_tabs { BrowserTab, css, open_tab }
 import ../rules/answers { Answers }
+import ../rules/habits { Habit }
 import ./visits { open_with }
 
 with test_tabs
@@ -120,4 +121,31 @@ test "shares add up to their upgrade's price, even if the nearest figures don't"
     "$15 for office work",
     "$15 for video calls",
   ]
+}
+
+test "an answer that's left off is still named when its need has been relaxed" {
+  habits: List<Habit> = [:office, :coding, :video_editing, :data, :many_photos]
+  tab = open_with("results", Answers { habits, run_alone: [:office] })
+  tab.click("I can live with this: Get by with 1 TB of storage")
+  expect receipt(tab, "Gesso Easel 16")[5..] == [
+    "1 TB of storage +$150",
+    "$10 for programming",
+    "$65 for video editing",
+    "$15 for crunching data",
+    "$60 for the family archive",
+    "Total $2,599",
+  ]
+
+  expect tab.texts(css(".needs li:last-child small")) == [
+    "a compromise, in place of “1,030 GB of storage”",
+    "for office work, programming, video editing, crunching data, and the family archive",
+  ]
+}
+
+test "a relaxed need doesn't name its answers if the receipts leave none of them off" {
+  habits: List<Habit> = [:office, :coding, :video_editing, :data, :many_photos]
+  tab = open_with("results", Answers { habits, run_alone: [:office] })
+  tab.click("I can live with this: Get by with 32 GB of memory")
+  expect tab.texts(css(".needs li:has(.conceded) small"))
+    == ["a compromise, in place of “34 GB of memory”"]
 }

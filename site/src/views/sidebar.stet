@@ -52,8 +52,18 @@ pub view Need(feature: Feature, limit: Int) {
     <strong>{describe(feature, limit)}</strong>
     if state.wishes.get(feature) is some(wished) and wished != limit {
       <small class="conceded">"a compromise, in place of “{describe(feature, wished)}”"</small>
+      if is_share_left_off(feature) { <small>{because(state.reasons_for(feature))}</small> }
     } else {
       <small>{because(state.reasons_for(feature))}</small>
     }
   </div>
+}
+
+// An answer that a receipt leaves off has to be named here, even if its need was relaxed.
+fn is_share_left_off(feature: Feature) -> Bool {
+  state.recommendations.any(shown => {
+    shown.lines.any(line => {
+      line.upgrade.feature == feature and line.shares.size < state.reasons_for(feature).size
+    })
+  })
 }
