@@ -19,47 +19,64 @@ It's written in Stet, whose pages are experimental. It needs Node 22.15 or later
 
 ## What's proved
 
-These hold for any answers, any saved compromise and any catalog, for calls that return. The files are in site/src/rules/.
+These rules hold for any answers, any saved compromise and any catalog, within the limits under "Where the proofs stop". The files are in site/src/rules/.
 
-A concession *lets down* an answer that, by itself and with the system's share, needs more than the accepted figure (or less, for weight).
+- A *wish* is what the answers call for, such as 10 GB of memory. It's *firm* if the buyer has ticked "I won't budge on" for it.
+- A *compromise* accepts a worse figure for one or more wishes, and each of those is a *concession*. The *needs* are the wishes, with any agreed figures in their place.
+- A concession *lets down* an answer if its figure isn't enough for that answer by itself, counting what the system takes. Programs that each fit alone aren't let down, even if they don't fit together.
+- The *review* decides whether an agreed compromise still suits the answers. One that fails is set aside.
 
-| Rule | Where |
+| Answers and recommendations | Where |
 |-|-|
-| The needs cover every answer, all that's stored, and the programs that are open together. None is higher than that, and there's none on a feature that no answer asks about. | wishes.stet, answers.stet |
-| Choosing an answer keeps those to other questions, and is then the only answer to a question that takes one. | answers.stet |
-| A recommendation meets every need, unless the buyer agreed to relax that very need, and then it meets what they agreed to. | search.stet |
+| The wishes cover every answer, all that's stored, and the programs that are open together. They ask for no more than that. | wishes.stet, answers.stet |
+| Choosing an answer keeps those to other questions. If its question takes one answer, it replaces the earlier one. | answers.stet |
+| A recommendation meets every wish, unless the buyer agreed to relax that very wish, and then it meets what they agreed to. | search.stet |
+| A recommendation is enough for each answer by itself, unless the compromise lets that answer down. | search.stet |
 | The price is exactly the base price plus the listed upgrades. | search.stet |
-| An upgrade is only added if the base model falls short of what the answers call for, and it's the smallest that will do. No compromise can raise a need. | search.stet, compromises.stet |
-| An upgrade's shares add up to its price, and none is $0. Only answers that set the need have one, and none has two. | receipts.stet, wishes.stet |
-| Counting a share that's left off as $0, none is out by $5 or more from its exact part, and an answer that demands more never has a smaller share than one that demands less. | receipts.stet |
-| A share is its exact part to the nearest $5, with halfway going up. It's only higher if those nearest figures come to less than the price, and only lower if they come to more. If the price is a multiple of $5, so is every share. | receipts.stet |
-| If any way of ordering a laptop would fit, the one that's tried fits too, and costs no more. So "nothing fits" is never a miss. | completeness.stet, builds.stet |
-| Three laptops are recommended, or all that fit if there are fewer. The first is the cheapest way to meet the needs. No match beats one at a merit that it's given, such as "Lightest". | picks.stet |
-| If the catalog's names all differ, no laptop is recommended twice, and the lightest match and the longest lasting are both there. | picks.stet |
-| No laptop meets all the wishes in a clash, but one would if any of them were left out. Every clash is found, so a buyer who's recommended nothing has one to see, unless the catalog is empty. | clashes.stet, search.stet |
-| That buyer is also offered a compromise, unless no laptop meets the wishes that are marked as firm. | search.stet |
-| Each such offer brings back at least one laptop, leaves the firm wishes alone, and only loosens the others. It gives up no more than it has to: take back any of one concession, and nothing fits. | search.stet, compromises.stet |
-| The list of answers that a concession lets down has each of them once, and no other. | compromises.stet |
-| A new search has no compromise, and agreeing is the only edit that puts one in place. Any other keeps it whole or clears it. Only ticking or unticking edits which wishes are firm. | search.stet |
-| A recommendation is enough for each answer by itself, unless the compromise lets that answer down. Whatever edits follow, a compromise only lets down answers that were already chosen when the buyer agreed to it. | search.stet |
-| A change of answers sets a compromise aside exactly when it lets down a new answer, or fails the review. | search.stet |
-| A review sets aside a compromise that isn't a bargain exactly when it doesn't loosen today's wishes, isn't enough, or gives up more than it has to. The answers stay. | search.stet |
-| A bargain is only offered when something meets every wish and nothing is agreed. It's on a wish that isn't ticked, keeps to the limits under "Bargains" below, and saves $100 or more. No wish has two. | bargains.stet, search.stet |
-| A saving is true to the dollar: with the bargain in place, the cheapest recommendation is lower by exactly that much, and the review keeps it. No gentler figure gets that price. | bargains.stet, search.stet |
-| No bargain is missed: if the rules allow one for a wish that isn't ticked, it's offered, and no other figure that they allow saves more. The wishes that get a tick are just those with a bargain. | bargains.stet, search.stet |
-| A review keeps a bargain exactly when it's on one of today's wishes and within the limits, a laptop fits with it, it costs less than the cheapest that would fit without it at any budget, and no gentler figure gets its price. Its saving is then true of the current answers. | bargains.stet, search.stet |
+| An upgrade is only added if the base model falls short of a need, and it's the smallest that will do. No compromise can raise a need. | search.stet, compromises.stet |
+| If a laptop could be ordered to fit, it's found, at its lowest price. So "nothing fits" is never a miss. | completeness.stet, builds.stet |
+| Three laptops are recommended, or all that fit if there are fewer. The first is the cheapest way to meet the needs. | picks.stet |
+| "Lowest price", "Lightest" and "Longest battery" each go to a laptop that no other that fits can beat. Each laptop is compared with only the upgrades that it needs, so a larger battery that wasn't asked for doesn't count. | picks.stet |
+| If the catalog's names all differ, no laptop is recommended twice, and each of those three badges has its winner among the recommendations. | picks.stet |
+
+| Receipts (see "Shares" below) | Where |
+|-|-|
+| An upgrade's shares add up to its price, and none is $0. Only answers that set the wish have one, and none has two. | receipts.stet, wishes.stet |
+| No share is out by $5 or more from its exact part. An answer that demands more never has a smaller share than one that demands less. Both count a share that's left off as $0. | receipts.stet |
+| Each share is its exact part to the nearest $5, with halfway going up, but only if those figures add up to the price. If they fall short, shares are only raised, and if they go over, only lowered. | receipts.stet |
+| If an upgrade's price is a multiple of $5, so is each of its shares. | receipts.stet |
+
+| Clashes and compromises | Where |
+|-|-|
+| No laptop meets all the wishes in a clash, but one would if any of them were left out. | clashes.stet |
+| Every clash is found, though at most three are shown. A buyer who's recommended nothing has one to see, unless the catalog is empty. | clashes.stet, search.stet |
+| That buyer is also offered a compromise, unless no laptop meets their firm wishes. | search.stet |
+| Each such offer brings back at least one laptop, leaves the firm wishes alone, and only loosens the others. It gives up no more than it has to: tighten any one of its figures, and nothing fits. | search.stet, compromises.stet |
+| The answers that a concession lets down are all found, each once, and no others. | compromises.stet |
+| A new search has no compromise, and only agreeing puts one in place. Any other edit keeps it whole or clears it. Only ticking or unticking changes which wishes are firm. | search.stet |
+| Whatever edits follow, a compromise only lets down answers that were already chosen when the buyer agreed to it. | search.stet |
+| A change of answers sets a compromise aside exactly when it lets down a new answer, or fails the review. The answers stay. | search.stet |
+| A compromise that isn't a bargain passes the review exactly when the wishes that it loosens are unchanged, a laptop fits with it, and it gives up no more than it has to. | search.stet |
+
+| Bargains (see "Bargains" below) | Where |
+|-|-|
+| A bargain is only offered when something meets every wish and nothing is agreed. It's on a wish that isn't firm, keeps to a bargain's limits, and saves $100 or more. No wish has two. | bargains.stet, search.stet |
+| An offered saving is true to the dollar: agreeing lowers the cheapest recommendation by exactly that much, and the bargain passes the review. No figure nearer the wish gets that price. | bargains.stet, search.stet |
+| No bargain is missed: if the rules allow one for a wish that isn't firm, it's offered, and no other figure that they allow saves more. A tick is offered for just the wishes that have a bargain. | bargains.stet, search.stet |
+| A bargain passes the review exactly when its wish is unchanged, it keeps to the limits, a laptop fits with it, it still saves something, and no figure nearer the wish gets its price. Its saving is then true of the current answers. | bargains.stet, search.stet |
 
 The compiler also checks that nothing on the page but an offer's or a bargain's card can agree to a compromise (site/src/app.stet). A laptop's type rules out a larger upgrade that costs or weighs less than a smaller one of the same part.
 
 ## Where the proofs stop
 
-- They take the tables as given: which question each habit answers and what it demands, what the system takes, what each laptop has, and the two lookups that read them (`Habit.demand` and `Specs.amount`).
+- They take the tables as given: which questions take several answers, which question each habit answers and what it demands, what the system takes, what each laptop has, and the two lookups that read them (`Habit.demand` and `Specs.amount`).
 - They can't tell who wrote a saved search. Its answers are taken at their word, and a compromise that passes the review counts as the buyer's choice, as does its mark as a bargain.
 - They cover edits to a search, and not putting another in its place, as loading and Undo do.
-- They don't rule out a panic. Any overflow or index that isn't proved safe is checked at run time.
+- They don't rule out a panic, or work that never ends. Any overflow or index that isn't proved safe is checked at run time.
 
 ## What's only tested
 
+- That the page's controls make the edits that they stand for.
 - That the page reviews the compromise as it loads and when another tab saves, and gives notice when one is set aside.
 - That it keeps a saved search to one answer for each question that takes one.
 - That an offer's button agrees to the offer on its card, for the answers in view, and leads to the laptops shown there, and that Undo brings back the buyer's own search.
