@@ -23,3 +23,30 @@ README.md allows each of these, so none is counted as a bug. The likeliest to ma
 3. **A relaxed need's upgrade is charged to an answer that it falls short for.** Choose "3D design", "Crunching data" and $1,100, and agree to a fast processor at $1,149. The page says that it "falls short for 3D design", and the receipt says "$130 for 3D design". Crunching data, which needs just that processor, has no share of it. Should it?
 4. **"Longest battery" leaves out upgrades that weren't asked for.** With only a budget of $600, the badge goes to the Penny Sprout 12, at 10 hours. The Penny Campus 14 beside it can be ordered with 12 hours for $599. That follows from "no upgrade without a need", but a buyer may take the badge to mean the most that their money can buy.
 5. **A buyer's answers can be lost from the page for good.** Start over doesn't ask first, and a reload ends its Undo. A saved search that's cut short opens as a fresh one, with no notice. Either costs a few minutes of answering again.
+
+## 2027-01-08, of 17e9063: one small bug
+
+### What was tried
+
+This looked where the review above didn't, on the built page in Chromium.
+
+- The screens beside the results, for 1,500 random buyers, 838 of whom agreed to a compromise or a bargain. A separate model checked the "At once" total, the sidebar's count, price and lids, the budget chart, and every catalog verdict word for word. They always agreed. One of each kind of concession that came up was read for sense.
+- Ties between the programs that are open together and a program or game that runs alone.
+- A browser that blocks storage, storage that's full, and storage that another tab clears. Coming Back to a question, with the browser's page cache off, after another tab had saved. No answer was lost or overwritten, apart from those that were cleared.
+- Odd addresses, touch, phones down to 320 px, each order of the catalog on a phone, dark mode and forced colors.
+
+### Bug
+
+1. **An answer that sets the memory need is left out, if it ties with the programs that are open together.** It gets no share of the upgrade, and isn't named for memory under "What you need". The laptops and their prices are right. Such a tie came up for 40 of the 1,500 buyers, and reached a receipt for 5.
+   - Input: choose "Video editing" and "Crunching data". Under "At once", untick "Crunching data". Open the results.
+   - Right answer: the Cinder Spark 15's "16 GB of memory +$60" has $30 for each, and "What you need" names both. Neither is open with anything else, and each needs just 16 GB, so both set the need. README.md and the ticket split the price among all the answers that do. The page gives just that if "Video editing" is unticked too, which describes the same buyer.
+   - What it did: "$60 for video editing", and "16 GB of memory" is only "for video editing".
+   - It also happens with nothing unticked. Choose "Email and the web", "Video calls", "Programming" and "Online with friends". The game needs 12 GB by itself, as the three programs do together, and demands more than any one of them. So by the ticket it should have the largest share. The Spark's $60 of memory has $5 for email, $10 for video calls, $45 for programming, and nothing for the game. Drop email, and all $60 is "for online games".
+
+### For the owner to decide
+
+None of these is counted as a bug. The five above still stand.
+
+1. **On a phone, a scroll that starts on the budget slider changes the budget.** Choose "Programming", shop as the student, open "Budget", and swipe up from the right of the slider's track. The page scrolls, $1,200 becomes $3,750, and the Undo that would bring back the buyer's own answers is gone. A plain slider in Chromium moves in the same way. This was with emulated touch, and not a real phone.
+2. **The page doesn't open at /index.html.** Where a host serves that file by name, it says only "There's nothing at this address.", with no way on. README.md promises just the top of a site.
+3. **Two flaws in the look.** On a phone that's 320 or 344 px wide, "Find my laptop" can run off the right edge of the budget step, though 360 px is fine. With forced colors, the budget's bars and the memory's blocks vanish, and the current step's name is dark on dark. Their figures can still be read.
