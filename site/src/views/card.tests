@@ -149,3 +149,51 @@ test "a relaxed need doesn't name its answers if the receipts leave none of them
   expect tab.texts(css(".needs li:has(.conceded) small"))
     == ["a compromise, in place of “34 GB of memory”"]
 }
+
+fn memory_need(tab: BrowserTab) -> List<Text> { tab.texts(css(".need", showing: "of memory")) }
+
+test "two programs that each need all the memory share its upgrade, whichever runs alone" {
+  tab = open_with("together", Answers { habits: [:data, :video_editing] })
+  unticked: List<Text> =
+    each(["Video editing"], ["Crunching data"], ["Video editing", "Crunching data"])
+  for program in unticked { tab.click(program) }
+  tab.click("Results")
+  expect receipt(tab, "Cinder Spark 15")[4..7]
+    == ["16 GB of memory +$60", "$30 for video editing", "$30 for crunching data"]
+  expect receipt(tab, "Cinder Spark 15").last() == "Total $1,119"
+  expect memory_need(tab) == ["16 GB of memory for video editing and crunching data"]
+}
+
+test "a game that needs as much memory as the open programs shares its upgrade with them" {
+  tab = open_with("results", Answers { habits: [:online_games, :coding, :calls, :web] })
+  expect receipt(tab, "Cinder Spark 15") == [
+    "Base model $849",
+    "16 GB of memory +$60",
+    "$5 for email",
+    "$5 for video calls",
+    "$20 for programming",
+    "$30 for online games",
+    "Total $909",
+  ]
+
+  expect memory_need(tab)
+    == ["12 GB of memory for email, video calls, programming, and online games"]
+}
+
+test "a game that needs a gigabyte more than the open programs has the upgrade to itself" {
+  tab = open_with("results", Answers { habits: [:calls, :coding, :online_games] })
+  expect receipt(tab, "Cinder Spark 15")[1..]
+    == ["16 GB of memory +$60", "$60 for online games", "Total $909"]
+}
+
+test "a game that needs a gigabyte less than the open programs has no share" {
+  tab = open_with("results", Answers { habits: [:web, :office, :calls, :coding, :online_games] })
+  expect receipt(tab, "Cinder Spark 15")[1..] == [
+    "16 GB of memory +$60",
+    "$10 for email",
+    "$5 for office work",
+    "$5 for video calls",
+    "$40 for programming",
+    "Total $909",
+  ]
+}
