@@ -51,6 +51,13 @@ pub fn wish_for(answers: Answers, feature: Feature) -> Wish? {
       or (feature == :memory and is_the_sum(wish, answers.open_together(), feature))
   }
 
+  // An answer that by itself needs all that's wished for is always named for it.
+  claim every habit in answers.habits {
+    if feature != :price and result is some(wish) and needs_just(wish.limit, habit, feature) {
+      wish.reasons.has(habit)
+    }
+  }
+
   claim if result is some(wish) { has_no_repeats(wish.reasons) }
   claim if feature == :price { result?.limit == answers.budget.map(it => Int(it)) }
 
@@ -70,6 +77,10 @@ pub fn wish_for(answers: Answers, feature: Feature) -> Wish? {
 
 pub spec fn is_enough(amount: Int, habit: Habit, feature: Feature) -> Bool {
   feature.is_met(amount, Int(habit.demand(feature)) + system_share(feature))
+}
+
+spec fn needs_just(amount: Int, habit: Habit, feature: Feature) -> Bool {
+  habit.demand(feature) > 0 and amount == Int(habit.demand(feature)) + system_share(feature)
 }
 
 spec fn room_for(habits: [Habit], feature: Feature) -> Int {
