@@ -29,6 +29,7 @@ These rules hold for any answers, any saved compromise and any catalog, within t
 | Answers and recommendations | Where |
 |-|-|
 | The wishes cover every answer, all that's stored, and the programs that are open together. They ask for no more than that. | wishes.stet, answers.stet |
+| The answers that set a wish are just those that need all of it by themselves, and those that add up to it: all that's stored, or the programs that are open together. So a tie leaves nobody out. | wishes.stet |
 | Choosing an answer keeps those to other questions. If its question takes one answer, it replaces the earlier one. | answers.stet |
 | A recommendation meets every wish, unless the buyer agreed to relax that very wish, and then it meets what they agreed to. | search.stet |
 | A recommendation is enough for each answer by itself, unless the compromise lets that answer down. | search.stet |
@@ -91,6 +92,7 @@ What each habit demands (habits.stet) and how much each concession hurts (compro
 
 ## Shares
 
+- If a game, or a program that runs alone, needs exactly as much memory as the programs that are open together, they all set the need. They're named in the order of the questions.
 - An upgrade's price is split among the answers that set the need. An answer's *exact part* is the price, times what it demands, over what they all demand. It isn't what you'd save by dropping that answer.
 - Its *share* is that part to the nearest $5, and halfway goes up. A share of $0 is left off the receipt, though its answer is still named under "What you need". No other figure is rounded.
 - Under "What you need", a relaxed need says that it's a compromise, in place of naming its answers. It names them as well if a receipt has left one of them off that part's upgrade.

@@ -44,11 +44,16 @@ pub fn wish_for(answers: Answers, feature: Feature) -> Wish? {
     wish.limit >= room_for(answers.open_together(), feature)
   }
 
-  // No need is padded: its reasons account for all of it.
+  // No need is padded: each of its reasons accounts for all of it, by itself or as part of a sum.
+  // And every answer that does so is a reason.
   claim if feature != :price and result is some(wish) {
-    is_set_by_each(wish, answers.habits, feature)
-      or (feature == :storage and is_the_sum(wish, answers.chosen(), feature))
-      or (feature == :memory and is_the_sum(wish, answers.open_together(), feature))
+    every habit: Habit {
+      wish.reasons.has(habit)
+        == ((answers.habits.has(habit) and needs_just(wish.limit, habit, feature))
+          or (feature == :storage and helps_fill(wish.limit, habit, answers.chosen(), feature))
+          or (feature == :memory
+            and helps_fill(wish.limit, habit, answers.open_together(), feature)))
+    }
   }
 
   // An answer that by itself needs all that's wished for is always named for it.
@@ -72,7 +77,21 @@ pub fn wish_for(answers: Answers, feature: Feature) -> Wish? {
   }
 
   together = added_up(sharing, feature)
-  if together.limit >= alone.limit { together } else { alone }
+  if together.limit > alone.limit { return together }
+  if together.limit < alone.limit { return alone }
+
+  // In a tie, both sides set the need.
+  reasons = merged(together.reasons, alone.reasons)
+  prove reasons.has(alone.reasons[0])
+  Wish { limit: alone.limit, reasons }
+}
+
+// Returns the habits that are in either list, in the order of the questions.
+fn merged(first: [Habit], second: [Habit]) -> List<Habit> {
+  claim every habit: Habit { result.has(habit) == (first.has(habit) or second.has(habit)) }
+  claim has_no_repeats(result)
+
+  Habit.all.filter(it => first.has(it) or second.has(it))
 }
 
 pub spec fn is_enough(amount: Int, habit: Habit, feature: Feature) -> Bool {
@@ -83,6 +102,11 @@ spec fn needs_just(amount: Int, habit: Habit, feature: Feature) -> Bool {
   habit.demand(feature) > 0 and amount == Int(habit.demand(feature)) + system_share(feature)
 }
 
+// The habit is one of those that together take just this much.
+spec fn helps_fill(amount: Int, habit: Habit, sharing: [Habit], feature: Feature) -> Bool {
+  sharing.has(habit) and habit.demand(feature) > 0 and amount == room_for(sharing, feature)
+}
+
 spec fn room_for(habits: [Habit], feature: Feature) -> Int {
   system_share(feature) + habits.sum(it => Int(it.demand(feature)))
 }
@@ -90,10 +114,7 @@ spec fn room_for(habits: [Habit], feature: Feature) -> Int {
 // The reasons are the habits that would each need exactly this much by themselves.
 spec fn is_set_by_each(wish: Wish, habits: [Habit], feature: Feature) -> Bool {
   every habit: Habit {
-    wish.reasons.has(habit)
-      == (habits.has(habit)
-        and habit.demand(feature) > 0
-        and wish.limit == Int(habit.demand(feature)) + system_share(feature))
+    wish.reasons.has(habit) == (habits.has(habit) and needs_just(wish.limit, habit, feature))
   }
 }
 
