@@ -5,7 +5,7 @@ import ../rules/habits { Habit }
 import ../rules/search { Search }
 import ../rules/wishes { needs_from }
 import ../wording { listed }
-import ./visits { open_with }
+import ./visits { answer, open_with }
 
 with test_tabs
 
@@ -128,4 +128,35 @@ test "a processor, graphics or memory concession names just the answers that it 
   agreed = offered.first() else return
   tab.click(css(".offer:first-child button"))
   expect_named(tab.texts(css(".agreement .terms p")), [agreed], answers)
+}
+
+test "a memory compromise that lets down only a game says when the programs outgrow it too" {
+  tab = open_with("results", Answers { habits: [:online_games], budget: 850 })
+  tab.click("I can live with this: Get by with 8 GB of memory")
+  for_games =
+    "That's 4 GB short of 12 GB. It's too little for online games, even with nothing else open."
+  for_both =
+    "{for_games} Your programs take 10 GB together, so it will slow down when you're busiest."
+
+  // The tabs and the system take just 8 GB.
+  answer(tab, "Programs", "Dozens of tabs")
+  expect tab.texts(css(".agreement .terms p")) == [for_games]
+  answer(tab, "Programs", "Video calls")
+  answer(tab, "Programs", "Docs and spreadsheets")
+  expect tab.texts(css("article h2, .price")) == ["Cinder Spark 15", "$849"]
+  expect tab.texts(css(".agreement .terms p")) == [for_both]
+
+  is_agreed = each(true, false)
+  if not is_agreed { tab.click("Choose differently") }
+  said = css(if is_agreed { ".agreement .terms p" } else { ".offer .terms p" }, showing: "12 GB")
+  expect tab.texts(said) == [for_both]
+  answer(tab, "At once", "Dozens of tabs")
+  expect tab.texts(said) == [for_games]
+}
+
+test "memory that lets down one of the open programs says no more about them" {
+  tab = open_with("results", Answers { habits: [:tabs, :coding, :online_games], budget: 850 })
+  expect tab.is_visible(
+    "That's 6 GB short of 14 GB. It's too little for programming and online games, even with nothing else open."
+  )
 }
