@@ -160,3 +160,24 @@ test "memory that lets down one of the open programs says no more about them" {
     "That's 6 GB short of 14 GB. It's too little for programming and online games, even with nothing else open."
   )
 }
+
+// A recommended laptop has at least the figure that's accepted, so this tries every such figure.
+test "whatever memory is accepted, programs that won't fit in it together are warned of" (
+  habits: List<Habit>,
+  run_alone: List<Habit>,
+) {
+  var answers = Answers { run_alone }
+  for habit in habits { answers.choose(habit) }
+  wished = needs_from(answers).get(:memory) else return
+  open = answers.open_together()
+  together = needs_from(Answers { habits: open }).get(:memory) else 4
+  for accepted in 4..wished {
+    said = consequence(:memory, Concession { wished, accepted }, answers)
+    is_one_named = open.any(it => said.contains(it.phrase))
+    expect (is_one_named or said.contains("it will slow down")) == (together > accepted)
+    expect not (is_one_named and said.contains("it will slow down"))
+    if said.contains("It's too little") and said.contains("it will slow down") {
+      expect said.contains("nothing else open. Your programs take {together} GB together, so")
+    }
+  }
+}
