@@ -54,6 +54,7 @@ These rules hold for any answers, any saved compromise and any catalog, within t
 | That buyer is also offered a compromise, unless no laptop meets their firm wishes. | search.stet |
 | Each such offer brings back at least one laptop, leaves the firm wishes alone, and only loosens the others. It gives up no more than it has to: tighten any one of its figures, and nothing fits. | search.stet, compromises.stet |
 | The answers that a concession lets down are all found, each once, and no others. | compromises.stet |
+| If the programs that are open together don't fit in a recommended laptop's memory, the buyer has agreed to less memory, and that concession is found either to let one of them down, or to be too small for their total. Putting that into words is only tested. | search.stet, compromises.stet |
 | A new search has no compromise, and only agreeing puts one in place. Any other edit keeps it whole or clears it. Only ticking or unticking changes which wishes are firm. | search.stet |
 | Whatever edits follow, a compromise only lets down answers that were already chosen when the buyer agreed to it. | search.stet |
 | A change of answers sets a compromise aside exactly when it lets down a new answer, or fails the review. The answers stay. | search.stet |
@@ -83,7 +84,7 @@ The compiler also checks that nothing on the page but an offer's or a bargain's 
 - That an offer's button agrees to the offer on its card, for the answers in view, and leads to the laptops shown there, and that Undo brings back the buyer's own search.
 - That a bargain's button agrees to it as a bargain and an offer's doesn't, and the order of the bargains, which is compared with a slow model.
 - Which shares are rounded the other way when the nearest figures don't add up, which is compared with a slow model, and that shares are listed in the order of the questions.
-- That a concession's words name the answers that it lets down, in the order of the questions.
+- That a concession's words name the answers that it lets down, in the order of the questions, and say when the open programs will slow it down.
 - Which clashes and compromises are shown when there are too many, which laptops fill the spare places, and the order of them all, apart from the cheapest laptop.
 - That this catalog's names all differ, that the two lookups read their tables rightly, that no habit demands a price, and that no saved search causes a panic.
 - Everything that's drawn, along with saving, two tabs at once, the catalog's verdicts, and fitting a phone or a tablet.
@@ -119,6 +120,7 @@ What each habit demands (habits.stet) and how much each concession hurts (compro
 - An answer that's dropped and chosen again counts as new. So does one from another tab that this tab hadn't heard of when the offer was pressed.
 - A compromise that's set aside has no Undo. If the same offer is made again, the buyer may agree to it, and then it stays.
 - When nothing fits, no compromise is too large to offer. Instead, a processor, graphics or memory concession names each answer that it lets down, in the order of the questions, both on the offer and under "You agreed to".
+- If a memory concession lets down some answer, but none of the programs that are open together, and those don't fit in its figure together, it adds: "Your programs take 10 GB together, so it will slow down when you're busiest." That counts the system, and an exact fit is a fit. The words follow the current answers, and the compromise stays.
 - An example and Start over each replace the search. Undo brings back the buyer's own answers, compromise and ticks, even after several of them in a row. It's on offer until it's dismissed, the page is reloaded, an answer changes or another tab saves. Agreeing to a compromise, "Choose differently" and the "won't budge" ticks leave it on offer.
 - A saved search that can't be read starts afresh, with no notice. If one has two answers to a question that takes one, the later one stays.
 - A skipped question adds no need. The answers, the compromise and the "won't budge" ticks are saved in the browser. A tick stays on its feature, such as the budget, when the figure changes.

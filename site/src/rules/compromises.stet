@@ -6,7 +6,7 @@ import ./completeness { tailoring_is_best }
 import ./features { Feature, Needs, including, is_no_stricter }
 import ./habits { Habit, system_share }
 import ./laptops { Laptop }
-import ./wishes { is_enough }
+import ./wishes { added_up, is_enough, room_for }
 
 part proofs/compromises
 
@@ -34,6 +34,20 @@ pub fn Concession.answers_let_down(self, feature: Feature, answers: Answers) -> 
   }
 
   answers.chosen().filter(it => @lets_down(feature, it))
+}
+
+// For a concession on memory, returns what the programs that are open together take, if each fits
+// by itself but they don't fit together.
+pub fn Concession.crowding(self, answers: Answers) -> Int? {
+  spec programs = answers.open_together()
+  claim if result is some(total) { total == room_for(programs, :memory) }
+  claim (result is none)
+    == (room_for(programs, :memory) <= @accepted
+      or any program in programs { @answers_let_down(:memory, answers).has(program) })
+
+  open = answers.open_together()
+  total = added_up(open, :memory).limit
+  if total <= @accepted or open.any(it => @lets_down(:memory, it)) { none } else { total }
 }
 
 pub type Compromise = Map<Feature, Concession>

@@ -14,7 +14,7 @@ import ./habits { Habit }
 import ./laptops { Laptop }
 import ./picks { Merit, Pick, recommend }
 import ./receipts { Line, is_in_proportion, is_traced, itemize }
-import ./wishes { is_enough, needs_from, wish_for }
+import ./wishes { is_enough, needs_from, room_for, wish_for }
 
 part proofs/search
 
@@ -228,6 +228,23 @@ spec fn Search.is_not_oversold(self, build: Build) -> Bool {
         }
       }
   }
+}
+
+// If the programs that are open together don't fit in a recommended laptop, the buyer has agreed to
+// less memory, and that concession either lets one of them down or finds them crowded.
+pub proof fn crowding_is_found(search: Search, shown: Recommendation, laptops: [Laptop]) {
+  spec programs = search.answers.open_together()
+
+  require search.recommendations(laptops) returns _ and search.recommendations(laptops).has(shown)
+  require not programs.is_empty() and shown.build.amount(:memory) < room_for(programs, :memory)
+
+  claim search.agreed.get(:memory) is some(given)
+    and (given.crowding(search.answers) == room_for(programs, :memory)
+      or any program in programs { given.answers_let_down(:memory, search.answers).has(program) })
+
+  prove search.answers.habits.has(programs[0]) and programs[0].demand(:memory) > 0
+  prove search.wishes().get(:memory) is some(wished) and wished >= room_for(programs, :memory)
+  prove search.is_honored_by(shown.build)
 }
 
 pub fn Search.clashes(self, laptops: [Laptop]) -> List<Needs> {

@@ -107,7 +107,7 @@ spec fn helps_fill(amount: Int, habit: Habit, sharing: [Habit], feature: Feature
   sharing.has(habit) and habit.demand(feature) > 0 and amount == room_for(sharing, feature)
 }
 
-spec fn room_for(habits: [Habit], feature: Feature) -> Int {
+pub spec fn room_for(habits: [Habit], feature: Feature) -> Int {
   system_share(feature) + habits.sum(it => Int(it.demand(feature)))
 }
 

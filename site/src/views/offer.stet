@@ -33,7 +33,11 @@ fn consequence(feature: Feature, given: Concession, answers: Answers) -> Text {
       "You'd turn down settings that {wished.lower_ascii()} graphics could handle. {shortfall}"
     :memory if let_down.is_empty() =>
       "That's {gap} short of {wished}, so it will slow down when you're busiest."
-    :memory => "That's {gap} short of {wished}. It's too little {because(let_down)}, even with nothing else open."
+    :memory => {
+      warning = "That's {gap} short of {wished}. It's too little {because(let_down)}, even with nothing else open."
+      total = given.crowding(answers) else return warning
+      "{warning} Your programs take {measure(feature, total)} together, so it will slow down when you're busiest."
+    }
     :storage => "The other {gap} would go on an external drive, or in the cloud."
     :battery => "You wanted {wished}, so pack the charger."
     :screen => "There's less room than on the {wished} one that you wanted."
