@@ -49,6 +49,27 @@ test "an address with an unknown step opens the first question" {
   expect open_tab("/?step=nonsense").texts(css("h1")) == ["What do you do all day?"]
 }
 
+test "the page opens at /index.html, with its step and the saved search" {
+  tab = open_tab("/index.html")
+  expect tab.texts(css("h1")) == ["What do you do all day?"]
+  tab.click("Video calls")
+  tab.click("Next")
+  expect tab.texts(css("h1")) == ["Do you play games?"]
+  tab.visit("/index.html")
+  tab.click("A student")
+  tab.visit("/index.html?step=results")
+  expect tab.texts(css("article:first-child :is(h2, .price)")) == ["Oakum Tinker 14", "$979"]
+}
+
+test "an unknown address says so, and links to the first question with the answers kept" {
+  tab = open_tab("/")
+  tab.click("A student")
+  tab.visit("/nowhere")
+  expect tab.is_visible("There's nothing at this address.")
+  tab.click("Go to the first question")
+  expect tab.texts(css("h1")) == ["What do you do all day?"] and tab.is_checked("Dozens of tabs")
+}
+
 test "starting over clears the answers, and Undo brings them back with their compromise" {
   tab = open_tab("/")
   expect tab.is_disabled("Start over")
