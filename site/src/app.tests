@@ -70,6 +70,32 @@ test "an unknown address says so, and links to the first question with the answe
   expect tab.texts(css("h1")) == ["What do you do all day?"] and tab.is_checked("Dozens of tabs")
 }
 
+test "every step shows the same at /index.html as at /" {
+  query = each(["", "?step=nonsense"] + Step.all.map(it => "?step={it.name}"))
+  tab = open_with("programs", Answers { habits: [:tabs, :calls, :flights], budget: 900 })
+  tab.visit("/{query}")
+  usual = (tab.title(), tab.texts(css("body")))
+  tab.visit("/index.html{query}")
+  expect (tab.title(), tab.texts(css("body"))) == usual
+}
+
+test "Undo outlasts a button that leads away from /index.html" {
+  tab = open_tab("/index.html")
+  tab.click("3D design")
+  own = tab.stored(:local, "search")
+  tab.click(each("A student", "Start over"))
+  tab.click("Undo")
+  expect tab.stored(:local, "search") == own
+}
+
+test "every unknown address has a way to the first question" {
+  path = each("/results", "/a/b/", "/a/index.html", "/index.htm", "/index.html/more", "/caf%C3%A9")
+  tab = open_tab("{path}{each("", "?step=results")}")
+  expect tab.texts(css("h1")) == ["There's nothing at this address."]
+  tab.click(css("main a"))
+  expect tab.address() == "/" and tab.texts(css("h1")) == ["What do you do all day?"]
+}
+
 test "starting over clears the answers, and Undo brings them back with their compromise" {
   tab = open_tab("/")
   expect tab.is_disabled("Start over")
