@@ -123,6 +123,7 @@ What each habit demands (habits.stet) and how much each concession hurts (compro
 - If a memory concession lets down some answer, but none of the programs that are open together, and those don't fit in its figure together, it adds: "Your programs take 10 GB together, so it will slow down when you're busiest." That counts the system, and an exact fit is a fit. The words follow the current answers, and the compromise stays.
 - An example and Start over each replace the search. Undo brings back the buyer's own answers, compromise and ticks, even after several of them in a row. It's on offer until it's dismissed, the page is reloaded, an answer changes or another tab saves. Agreeing to a compromise, "Choose differently" and the "won't budge" ticks leave it on offer.
 - A saved search that can't be read starts afresh, with no notice. If one has two answers to a question that takes one, the later one stays.
+- The page opens at /index.html just as it does at /. Any other address where it's served says "There's nothing at this address.", and links to the first question. The saved search is kept.
 - A skipped question adds no need. The answers, the compromise and the "won't budge" ticks are saved in the browser. A tick stays on its feature, such as the budget, when the figure changes.
 - If a laptop is within the weight or the budget as it comes, and only its upgrades take it over, the catalog adds the figure: "Misses on weight (3.6 lb with upgrades)". Once a compromise has relaxed that limit, it goes by the agreed one.
 

@@ -8,7 +8,7 @@ import ./views/browse { Browse }
 import ./views/budget { Budget }
 import ./views/examples { Examples }
 import ./views/offer { BargainOffer, Offer }
-import ./views/question { Question }
+import ./views/question { Heading, Question }
 import ./views/results { Results }
 import ./views/sidebar { Sidebar }
 import ./views/steps { BackAndNext, Progress, Step }
@@ -18,8 +18,20 @@ import ./views/together { Together }
 claim never uses Search.agree_to except [Offer, BargainOffer]
 
 // The step is in the query string, so that Back works and any static host can serve the page.
-view Page(step: Step = :programs) at "/" {
-  <title>"{step.label} · Find Me a Laptop"</title>
+view Page(step: Step = :programs) at "/" in Frame { <CurrentStep step={step}/> }
+
+// Such a host also serves the page by its file's name.
+view IndexFile(step: Step = :programs) at "/index.html" in Frame { <CurrentStep step={step}/> }
+
+view UnknownAddress() at else in Frame {
+  <title>"Not found · Find Me a Laptop"</title>
+  <main class="step">
+    <Heading title="There's nothing at this address." detail="Your answers are as you left them."/>
+    <p><a href="/">"Go to the first question"</a></p>
+  </main>
+}
+
+view Frame(children: view()) {
   <div class="page">
     <header class="masthead">
       <a class="wordmark" href="/"><Icon name={icons.laptop}/>"Find Me a Laptop"</a>
@@ -27,19 +39,24 @@ view Page(step: Step = :programs) at "/" {
         <Icon name={icons.rotate_ccw}/>"Start over"
       </button>
     </header>
-    <Progress current={step}/>
-    <main class="step">
-      match step {
-        :results => <Results/>
-        :catalog => <Browse/>
-        else => <Interview step={step}/>
-      }
-    </main>
+    children()
     <footer class="muted">
       <small>"The laptops and their prices are made up. Your answers stay in this browser."</small>
     </footer>
     <toasts.ToastList/>
   </div>
+}
+
+view CurrentStep(step: Step) {
+  <title>"{step.label} · Find Me a Laptop"</title>
+  <Progress current={step}/>
+  <main class="step">
+    match step {
+      :results => <Results/>
+      :catalog => <Browse/>
+      else => <Interview step={step}/>
+    }
+  </main>
 }
 
 view Interview(step: Step) {
