@@ -1,8 +1,10 @@
-import test_tabs { css }
+import test_tabs { BrowserTab, css, role }
 import ../rules/answers { Answers }
 import ../rules/builds { all_builds }
 import ../rules/catalog { catalog }
-import ./visits { open_with }
+import ./visits { open_phone, open_with }
+
+const slider = "Most you'd spend"
 
 expect catalog.flat_map(all_builds).all(it => it.price() < slider_end)
 
@@ -46,4 +48,42 @@ test "the chart has the laptops that a compromise brought back" with test_tabs {
   tab.click("I can live with this: Carry 2.9 lb")
   tab.visit("/?step=budget")
   expect tab.texts(css(".budget .name")) == ["Aloft Heron 16 $1,349"]
+}
+
+// The budget is the student's $1,200, and Undo would bring back "Programming".
+fn open_students_budget() -> BrowserTab {
+  tab = open_phone()
+  tab.click("Programming")
+  tab.click("A student")
+  tab.click(role(:link, "Budget"))
+  tab
+}
+
+test "a swipe that starts on the slider's track only scrolls the page" with test_tabs {
+  tab = open_students_budget()
+  track = tab.bounding_box(slider)
+  tab.finger_down(slider, track.width * 0.8, track.height / 2.0)
+  tab.finger_move(slider, track.width * 0.8, track.height / 2.0 - 200.0)
+  tab.finger_up()
+  expect tab.bounding_box(slider).y < track.y - 100.0
+  expect tab.texts(css(".amount")) == ["$1,200"] and tab.value(slider) == "1200"
+  tab.click("Undo")
+  tab.click(role(:link, "Programs"))
+  expect tab.is_checked("Programming") and not tab.is_checked("Dozens of tabs")
+}
+
+// Where the middle of the 16 px thumb is, for a budget.
+fn thumb_at(budget: Int, width: F64) -> F64 { 8.0 + (width - 16.0) * percent(budget) / 100.0 }
+
+test "the budget follows a finger that drags the thumb, and that ends Undo" with test_tabs {
+  tab = open_students_budget()
+  track = tab.bounding_box(slider)
+  tab.finger_down(slider, thumb_at(1200, track.width), track.height / 2.0)
+  tab.finger_move(slider, thumb_at(2000, track.width), track.height / 2.0)
+  expect tab.texts(css(".amount")) == ["$2,000"] and not tab.is_visible("Undo")
+
+  // A drag may wander off the track, and come back to near where it began.
+  tab.finger_move(slider, thumb_at(1250, track.width), -60.0)
+  tab.finger_up()
+  expect tab.texts(css(".amount")) == ["$1,250"] and tab.bounding_box(slider) == track
 }
