@@ -1,6 +1,6 @@
-import test_tabs { css, open_tab, wait }
+import test_tabs { css, open_tab, role, wait }
 import ./rules/habits { Habit }
-import ./views/visits { open_with }
+import ./views/visits { open_phone, open_with }
 
 with test_tabs
 
@@ -193,4 +193,25 @@ test "on a phone, a notice doesn't cover the way to the next question" {
   tab.click("Start over")
   wait(1s)
   expect not tab.bounding_box(css(".toast")).overlaps(tab.bounding_box(css(".onward")))
+}
+
+test "a swipe from any control on any screen leaves the answers, the compromise and Undo alone" {
+  set_time_limit(120s)
+  tab = open_phone()
+  tab.click("Programming")
+  tab.click("A filmmaker who wants it all")
+  tab.click("I can live with this: Settle for built-in graphics")
+  tab.click(role(:link, each(Step.all).label))
+  saved = tab.stored(:local, "search")
+  (page, controls) = (css("html"), css("input, select, button"))
+  for at in 0..tab.bounding_boxes(controls).size {
+    tab.scroll_by(page, 0.0, tab.bounding_boxes(controls)[at].y - 300.0)
+    control = tab.bounding_boxes(controls)[at]
+    x = control.x + control.width * 0.8
+    y = control.y + control.height / 2.0 - tab.bounding_box(page).y
+    tab.finger_down(page, x, y)
+    tab.finger_move(page, x, if control.y < 100.0 { y + 60.0 } else { y - 60.0 })
+    tab.finger_up()
+    expect tab.stored(:local, "search") == saved and tab.is_visible("Undo")
+  }
 }

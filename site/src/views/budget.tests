@@ -87,3 +87,31 @@ test "the budget follows a finger that drags the thumb, and that ends Undo" with
   tab.finger_up()
   expect tab.texts(css(".amount")) == ["$1,250"] and tab.bounding_box(slider) == track
 }
+
+test "a swipe from the slider that scrolls changes nothing, whatever its start or its slant"
+    with test_tabs {
+  set_time_limit(120s)
+  tab = open_students_budget()
+  saved = tab.stored(:local, "search")
+  track = tab.bounding_box(slider)
+  thumb = thumb_at(1200, track.width)
+  (x, y) = (each(2.0, thumb - 6.0, thumb, thumb + 6.0, track.width - 2.0), track.height / 2.0)
+  inward = if x < track.width / 2.0 { 1.0 } else { -1.0 }
+
+  // Each swipe turns once, and these are how far across and up it has gone by then and at its end.
+  for (turn, end) in [
+    ((0.0, 20.0), (0.0, 120.0)),
+    ((40.0, 60.0), (80.0, 120.0)),
+    ((60.0, 60.0), (120.0, 120.0)),
+    ((8.0, 0.0), (8.0, 120.0)),
+    ((0.0, 60.0), (150.0, 60.0)),
+  ] {
+    tab.finger_down(slider, x, y)
+    for (across, up) in [turn, end] { tab.finger_move(slider, x + inward * across, y - up) }
+    tab.finger_up()
+    expect tab.bounding_box(slider).y < track.y
+    expect tab.stored(:local, "search") == saved and tab.is_visible("Undo")
+    expect tab.value(slider) == "1200"
+    tab.scroll_by(css("main"), 0.0, -1000.0)
+  }
+}
