@@ -124,6 +124,7 @@ What each habit demands (habits.stet) and how much each concession hurts (compro
 - An example and Start over each replace the search. Undo brings back the buyer's own answers, compromise and ticks, even after several of them in a row. It's on offer until it's dismissed, the page is reloaded, an answer changes or another tab saves. Agreeing to a compromise, "Choose differently" and the "won't budge" ticks leave it on offer.
 - A saved search that can't be read starts afresh, with no notice. If one has two answers to a question that takes one, the later one stays.
 - The page opens at /index.html just as it does at /. Any other address where it's served says "There's nothing at this address.", and links to the first question. The saved search is kept.
+- A swipe that scrolls the page changes nothing, even if it starts on the budget's slider. A finger sets the budget by dragging sideways, from the thumb or the track. A tap on the bare track does nothing, though a click of the mouse there sets it.
 - A skipped question adds no need. The answers, the compromise and the "won't budge" ticks are saved in the browser. A tick stays on its feature, such as the budget, when the figure changes.
 - If a laptop is within the weight or the budget as it comes, and only its upgrades take it over, the catalog adds the figure: "Misses on weight (3.6 lb with upgrades)". Once a compromise has relaxed that limit, it goes by the agreed one.
 

@@ -1,7 +1,7 @@
 .budget { display: grid; gap: 0.75rem }
 
 .control, li { display: grid; grid-template-columns: 12rem minmax(0, 1fr); align-items: center }
-.control input { width: 100%; margin: 0 }
+.control :global(input) { width: 100%; margin: 0 }
 .amount { font: 600 2.2rem var(--font-display); white-space: nowrap }
 
 li { font-size: 0.85rem }

@@ -3,6 +3,7 @@ import ../rules/builds { Build }
 import ../state
 import ../wording { dollars }
 import ./question { Heading }
+import ./steady_slider { SteadySlider }
 
 // The slider's far end stands for no limit. It's above the dearest build, so it also ends the
 // chart.
@@ -19,15 +20,14 @@ pub view Budget() {
   <div class="panel budget">
     <div class="control">
       <p class="amount">{@amount}</p>
-      <input
-        type="range"
+      <SteadySlider
         aria-label="Most you'd spend"
         aria-valuetext={@amount}
         min="0"
         max={slider_end}
         step="50"
-        value={@position}
-        on.input={state.set_budget(if value < slider_end { u16.of(value) } else { none })}
+        position={@position}
+        on.slide={state.set_budget(if value < slider_end { u16.of(value) } else { none })}
       />
     </div>
     if state.matches_at_any_price.is_empty() {

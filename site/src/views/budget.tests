@@ -102,7 +102,7 @@ test "a swipe from the slider that scrolls changes nothing, whatever its start o
   for (turn, end) in [
     ((0.0, 20.0), (0.0, 120.0)),
     ((40.0, 60.0), (80.0, 120.0)),
-    ((60.0, 60.0), (120.0, 120.0)),
+    ((58.0, 60.0), (116.0, 120.0)),
     ((8.0, 0.0), (8.0, 120.0)),
     ((0.0, 60.0), (150.0, 60.0)),
   ] {
@@ -113,5 +113,47 @@ test "a swipe from the slider that scrolls changes nothing, whatever its start o
     expect tab.stored(:local, "search") == saved and tab.is_visible("Undo")
     expect tab.value(slider) == "1200"
     tab.scroll_by(css("main"), 0.0, -1000.0)
+  }
+}
+
+test "a swipe at just 45 degrees either scrolls or sets the budget, and never both" with test_tabs {
+  tab = open_students_budget()
+  track = tab.bounding_box(slider)
+  (x, y) = (thumb_at(1200, track.width), track.height / 2.0)
+  tab.finger_down(slider, x, y)
+  tab.finger_move(slider, x + 120.0, y - 120.0)
+  tab.finger_up()
+  has_scrolled = tab.bounding_box(slider).y < track.y
+  expect tab.texts(css(".amount")) == [if has_scrolled { "$1,200" } else { "$3,000" }]
+  expect tab.is_visible("Undo") == has_scrolled
+}
+
+test "a short, slanting drag sets the budget as the finger lifts" with test_tabs {
+  tab = open_students_budget()
+  track = tab.bounding_box(slider)
+  tab.finger_down(slider, thumb_at(1200, track.width), track.height / 2.0)
+  tab.finger_move(slider, thumb_at(1500, track.width), track.height / 2.0 - 8.0)
+  tab.finger_up()
+  expect tab.texts(css(".amount")) == ["$1,500"] and not tab.is_visible("Undo")
+}
+
+type TouchEnd = tapped | scrolled | interrupted
+
+test "a tap on the track does nothing, and the mouse and keys work after any touch" with test_tabs {
+  tab = open_students_budget()
+  track = tab.bounding_box(slider)
+  (x, y) = (thumb_at(3000, track.width), track.height / 2.0)
+  ending = each(TouchEnd.all)
+  tab.finger_down(slider, x, y)
+  if ending == :scrolled { tab.finger_move(slider, x, y - 60.0) }
+  if ending == :interrupted { tab.cancel_touch() } else { tab.finger_up() }
+  expect tab.value(slider) == "1200" and tab.is_visible("Undo")
+  if each(true, false) {
+    tab.press_in(slider, "right")
+    expect tab.texts(css(".amount")) == ["$1,250"]
+  } else {
+    tab.point_at(slider, x, y)
+    tab.pointer_down()
+    expect tab.texts(css(".amount")) == ["$3,000"]
   }
 }
