@@ -63,6 +63,9 @@ async function look(tab, boxes) {
 
 const lookAt = async (tab, selector) => look(tab, await boxesOf(tab, selector))
 
+// The budget's line crosses the far end of some bars, and mustn't pass for the bar itself.
+const leftHalf = box => ({ ...box, width: box.width / 2 })
+
 async function checkCurrentStep(tab, where) {
   const [name] = await lookAt(tab, "[aria-current] span")
   check(contrast(name.darkest, name.lightest) >= readable, `${where}: the current step can be read`)
@@ -81,7 +84,7 @@ async function checkStudent(tab, theme) {
   await checkCurrentStep(tab, `${theme}, At once`)
 
   await tab.visit("/?step=budget")
-  const bars = await lookAt(tab, ".track .base")
+  const bars = await look(tab, (await boxesOf(tab, ".track .base")).map(leftHalf))
   check(bars.filter(it => it.standsOut >= visible).length === 6, `${theme}: six bars show`)
 
   // The first two bars are those of the Tinker and the Wren.
@@ -104,6 +107,46 @@ async function checkStudent(tab, theme) {
   await tab.send("Input.dispatchMouseEvent", { type: "mouseMoved", x: 0, y: 0 })
 }
 
+// Marks the elements that draw nothing but their background, which forced colors would take away.
+function markShapes() {
+  for (const it of document.querySelectorAll(".page :empty:not(svg *, input)")) {
+    const isPainted = getComputedStyle(it).backgroundColor !== "rgba(0, 0, 0, 0)"
+    it.toggleAttribute("data-shape", isPainted && it.offsetWidth > 0 && it.offsetHeight > 0)
+  }
+}
+
+function findWords() {
+  const found = []
+  const walker = document.createTreeWalker(document.querySelector(".page"), NodeFilter.SHOW_TEXT)
+  for (let node; (node = walker.nextNode());) {
+    const range = new Range()
+    range.selectNode(node)
+    const box = range.getBoundingClientRect()
+    const isShown = box.width > 0 && node.parentElement.offsetWidth > 1
+    if (isShown && /\w/.test(node.data)) found.push({ ...box.toJSON(), text: node.data })
+  }
+
+  return found
+}
+
+async function checkEverything(tab, theme, address) {
+  await setColors(tab, theme, "none")
+  await tab.visit(address)
+  await tab.run(markShapes)
+  await setColors(tab, theme, "active")
+  const shapes = (await boxesOf(tab, "[data-shape]")).map(leftHalf)
+  const words = await tab.run(findWords)
+  const seen = await look(tab, [...shapes, ...words])
+  const lost = shapes.filter((_, at) => seen[at].standsOut < visible)
+  const faint = words.filter((_, at) => {
+    const { darkest, lightest } = seen[shapes.length + at]
+    return contrast(darkest, lightest) < readable
+  })
+
+  check(lost.length === 0, `${theme}, ${address}: ${lost.length} of ${shapes.length} shapes vanish`)
+  check(faint.length === 0, `${theme}, ${address}: can't read ${faint.map(it => it.text).join(", ")}`)
+}
+
 await withTab(async tab => {
   // The window is tall enough for the longest screen.
   await tab.send("Emulation.setDeviceMetricsOverride", {
@@ -115,5 +158,15 @@ await withTab(async tab => {
     await tab.click("A student")
     await setColors(tab, theme, "active")
     await checkStudent(tab, theme)
+
+    const steps = await tab.run(() => [...document.querySelectorAll("nav a")].map(it => `/${it.search}`))
+    for (const address of [...steps, "/nowhere"]) await checkEverything(tab, theme, address)
+
+    // These are the results when nothing fits, and then with a compromise.
+    await tab.visit("/")
+    await tab.click("A filmmaker who wants it all")
+    await checkEverything(tab, theme, "/?step=results")
+    await tab.click("I can live with this")
+    await checkEverything(tab, theme, "/?step=results")
   }
 })
