@@ -10,7 +10,7 @@ It's written in Stet, whose pages are experimental. It needs Node 22.15 or later
 
     stet run --watch    # serves the page, and prints its address
     stet prove          # proves the claims
-    stet test           # runs the tests, a few of which need Chromium
+    stet test --scripts # runs the tests, a few of which need Chromium
     stet release        # writes it to site/dist, to be served at the top of a site
 
 ## An open question for the owner
@@ -87,7 +87,9 @@ The compiler also checks that nothing on the page but an offer's or a bargain's 
 - That a concession's words name the answers that it lets down, in the order of the questions, and say when the open programs will slow it down.
 - Which clashes and compromises are shown when there are too many, which laptops fill the spare places, and the order of them all, apart from the cheapest laptop.
 - That this catalog's names all differ, that the two lookups read their tables rightly, that no habit demands a price, and that no saved search causes a panic.
-- Everything that's drawn, along with saving, two tabs at once, the catalog's verdicts, and fitting a phone or a tablet.
+- That a scroll changes nothing, and that a finger can still drag the slider. That's with Chromium's emulated touch, and not on a real phone.
+- That every word and every bar or block can be seen with forced colors, in Chromium's light theme and its dark one (test/forced_colors.mjs).
+- Everything that's drawn, along with the page's addresses, saving, two tabs at once, the catalog's verdicts, and fitting a phone or a tablet.
 
 What each habit demands (habits.stet) and how much each concession hurts (compromises.stet) are our own rough estimates. Nothing checks them against real laptops.
 
@@ -125,6 +127,7 @@ What each habit demands (habits.stet) and how much each concession hurts (compro
 - A saved search that can't be read starts afresh, with no notice. If one has two answers to a question that takes one, the later one stays.
 - The page opens at /index.html just as it does at /. Any other address where it's served says "There's nothing at this address.", and links to the first question. The saved search is kept.
 - A swipe that scrolls the page changes nothing, even if it starts on the budget's slider. A finger sets the budget by dragging sideways, from the thumb or the track. A tap on the bare track does nothing, though a click of the mouse there sets it.
+- With forced colors, the budget's chart draws a base price solid and its upgrades hollow, and the current step has the theme's highlight.
 - A skipped question adds no need. The answers, the compromise and the "won't budge" ticks are saved in the browser. A tick stays on its feature, such as the budget, when the figure changes.
 - If a laptop is within the weight or the budget as it comes, and only its upgrades take it over, the catalog adds the figure: "Misses on weight (3.6 lb with upgrades)". Once a compromise has relaxed that limit, it goes by the agreed one.
 

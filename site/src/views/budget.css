@@ -25,3 +25,11 @@ li { font-size: 0.85rem }
   .track { height: 1rem }
   .name { padding-inline: 8px }
 }
+
+/* A theme has few colors that are sure to differ, so a base price is solid and an upgrade hollow. */
+@media (forced-colors: active) {
+  .base, .extra { forced-color-adjust: none }
+  .base { background: CanvasText }
+  .extra { background: Canvas; box-shadow: inset 0 0 0 1px CanvasText }
+  .over :is(.base, .extra) { opacity: 0.55 }
+}

@@ -29,3 +29,13 @@
   .onward .button { padding-inline: 0.75rem }
   .onward { position: sticky; bottom: 0; padding-block: 0.75rem; background: var(--paper) }
 }
+
+/* The look highlights the current step, and doesn't let the theme replace our colors on it. */
+@media (forced-colors: active) {
+  .progress a[aria-current] {
+    min-width: max-content;
+    border-color: Highlight;
+    color: HighlightText;
+    text-align: center;
+  }
+}

@@ -28,3 +28,8 @@ figcaption strong { color: var(--foreground); white-space: nowrap }
 .name { display: block; padding: 0.25rem 0.6rem; background: var(--secondary); font-size: 0.85rem }
 .blocks { display: grid; grid-template-columns: repeat(4, 1.3rem); gap: 0.2rem; padding: 0.6rem }
 .blocks i { aspect-ratio: 1; border-radius: 0.25rem; background: var(--series, var(--input)) }
+
+@media (forced-colors: active) {
+  .window { border: 1px solid }
+  .blocks i, .keyboard { background: CanvasText }
+}
