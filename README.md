@@ -13,10 +13,6 @@ It's written in Stet, whose pages are experimental. It needs Node 22.15 or later
     stet test --scripts # runs the tests, a few of which need Chromium
     stet release        # writes it to site/dist, to be served at the top of a site
 
-## An open question for the owner
-
-**Should a receipt's shares still add up when rounding says otherwise?** Each share is meant to be rounded to the nearest $5, but the brief traces every dollar of an upgrade to an answer, and sometimes both can't hold. With the student's bargain "Carry 3.6 lb", $80 of memory would be shown as $55, $15 and $15. We've kept the sum, so it's shown as $50, $15 and $15. "Shares" below has the rule.
-
 ## What's proved
 
 These rules hold for any answers, any saved compromise and any catalog, within the limits under "Where the proofs stop". The files are in site/src/rules/.
@@ -133,6 +129,6 @@ What each habit demands (habits.stet) and how much each concession hurts (compro
 
 ## The code
 
-site/src/rules/ has the rules, with no vars or views, and its proofs/ has the longer lemmas. site/src/state.stet keeps the search, and site/src/views/ draws it.
+site/src/rules/ has the rules, with no vars or views, and its proofs/ has the longer lemmas. site/src/state.stet keeps the search, and site/src/views/ draws it. test/ has a script for forced colors, which Stet's page tests can't turn on.
 
-The page uses Stet's look, icons, toasts and data table. It leaves out the dialog widget, since Start over can be undone and so needn't ask first. It also leaves out the tabs widget, since the steps are links, each with its own address.
+The page uses Stet's look, icons, toasts and data table. It leaves out the dialog widget, since Start over can be undone and so needn't ask first. It also leaves out the tabs widget, since the steps are links, each with its own address, and the range slider, which has two thumbs where the budget needs one.
