@@ -32,12 +32,10 @@ pub view SteadySlider(position: Int, on.slide: Int, ...input) {
     on.pointerup={if @doubt is :moving(some(held)) { on.slide(held) }}
     on.touchend={@doubt = :clear}
     on.touchcancel={@doubt = :clear}
-    on.input={
-      match @doubt {
-        :clear => on.slide(value)
-        :landed => {}
-        :moving(_) => @doubt = :moving(value)
-      }
-    }
+    on.input={match @doubt {
+      :clear => on.slide(value)
+      :landed => {}
+      :moving(_) => @doubt = :moving(value)
+    }}
   />
 }
