@@ -25,7 +25,7 @@ These rules hold for any answers, any saved compromise and any catalog, within t
 | Answers and recommendations | Where |
 |-|-|
 | The wishes cover every answer, all that's stored, and the programs that are open together. They ask for no more than that. | wishes.stet, answers.stet |
-| The answers that set a wish are just those that need all of it by themselves, and those that add up to it: all that's stored, or the programs that are open together. So a tie leaves nobody out. | wishes.stet |
+| Apart from the budget, the answers that set a wish are just those that need all of it by themselves, and those that add up to it: all that's stored, or the programs that are open together. So a tie leaves nobody out. | wishes.stet |
 | Choosing an answer keeps those to other questions. If its question takes one answer, it replaces the earlier one. | answers.stet |
 | A recommendation meets every wish, unless the buyer agreed to relax that very wish, and then it meets what they agreed to. | search.stet |
 | A recommendation is enough for each answer by itself, unless the compromise lets that answer down. | search.stet |
@@ -84,7 +84,7 @@ The compiler also checks that nothing on the page but an offer's or a bargain's 
 - Which clashes and compromises are shown when there are too many, which laptops fill the spare places, and the order of them all, apart from the cheapest laptop.
 - That this catalog's names all differ, that the two lookups read their tables rightly, that no habit demands a price, and that no saved search causes a panic.
 - That a scroll changes nothing, and that a finger can still drag the slider. That's with Chromium's emulated touch, and not on a real phone.
-- That every word and every bar or block can be seen with forced colors, in Chromium's light theme and its dark one (test/forced_colors.mjs).
+- That the words, bars and blocks on each screen can be seen with forced colors, for two example buyers, in Chromium's light theme and its dark one (test/forced_colors.mjs).
 - Everything that's drawn, along with the page's addresses, saving, two tabs at once, the catalog's verdicts, and fitting a phone or a tablet.
 
 What each habit demands (habits.stet) and how much each concession hurts (compromises.stet) are our own rough estimates. Nothing checks them against real laptops.
