@@ -1,6 +1,6 @@
-import test_tabs { css, open_tab, role, wait }
+import test_tabs { css, open_tab, wait }
 import ./rules/habits { Habit }
-import ./views/visits { open_phone, open_with }
+import ./visits { agree, go_to, open_phone, open_with, shop_as }
 
 with test_tabs
 
@@ -62,8 +62,7 @@ test "the page opens at /index.html, with its step and the saved search" {
 }
 
 test "an unknown address says so, and links to the first question with the answers kept" {
-  tab = open_tab("/")
-  tab.click("A student")
+  tab = shop_as("A student")
   tab.visit("/nowhere")
   expect tab.is_visible("There's nothing at this address.")
   tab.click("Go to the first question")
@@ -100,7 +99,7 @@ test "starting over clears the answers, and Undo brings them back with their com
   tab = open_tab("/")
   expect tab.is_disabled("Start over")
   tab.click("A filmmaker who wants it all")
-  tab.click("I can live with this: Settle for built-in graphics")
+  agree(tab, "Settle for built-in graphics")
   tab.click("Start over")
   expect tab.texts(css(".tally")) == ["20 of 20 laptops fit, from $329"]
   tab.click("Undo")
@@ -200,8 +199,8 @@ test "a swipe from any control on any screen leaves the answers, the compromise 
   tab = open_phone()
   tab.click("Programming")
   tab.click("A filmmaker who wants it all")
-  tab.click("I can live with this: Settle for built-in graphics")
-  tab.click(role(:link, each(Step.all).label))
+  agree(tab, "Settle for built-in graphics")
+  go_to(tab, each(Step.all).label)
   saved = tab.stored(:local, "search")
   (page, controls) = (css("html"), css("input, select, button"))
   for at in 0..tab.bounding_boxes(controls).size {

@@ -1,9 +1,9 @@
 import json
-import test_tabs { BrowserTab, css, open_blank_tab, open_tab, role, wait }
+import test_tabs { BrowserTab, css, open_blank_tab, open_tab, wait }
+import ./visits { agree, go_to, move_budget, no_longer_suits, shop_as }
 
 with test_tabs
 
-const set_aside = "Your compromise no longer suits your answers, so we've set it aside."
 const big_light_and_cheap = `{"habits":["commute","large_text"],"run_alone":[],"budget":1000}`
 
 type Source = last_visit | other_tab
@@ -29,21 +29,21 @@ test "a saved compromise that asks for more is set aside, and the answers are ke
   )
   tab = open_saved(each(Source.all), said, `["memory",{"wished":8,"accepted":64}]`)
   expect tab.texts(css(".price")) == ["$329", "$849", "$1,149"]
-  expect tab.is_visible(set_aside) and tab.count(css(".agreement")) == 0
+  expect tab.is_visible(no_longer_suits) and tab.count(css(".agreement")) == 0
   expect tab.stored(:local, "search") == saved_text(said.replace(`,"budget":null`, ""), "")
   tab.reload()
-  expect not tab.is_visible(set_aside)
+  expect not tab.is_visible(no_longer_suits)
 }
 
 test "a saved compromise is kept if it's just enough" {
   tab = open_saved(each(Source.all), big_light_and_cheap, spending(1349))
-  expect tab.texts(css(".agreement h3")) == ["Spend $1,349"] and not tab.is_visible(set_aside)
+  expect tab.texts(css(".agreement h3")) == ["Spend $1,349"] and not tab.is_visible(no_longer_suits)
 }
 
 test "a saved compromise that's too little or too much gives way to fresh offers" {
   accepted = each(1348, 1350, 1000, Int.max_value(), Int.min_value())
   tab = open_saved(each(Source.all), big_light_and_cheap, spending(accepted))
-  expect tab.is_visible(set_aside)
+  expect tab.is_visible(no_longer_suits)
   expect tab.count(css(".clash")) == 1 and tab.count(css(".offer")) == 4
 }
 
@@ -51,8 +51,8 @@ test "an offer in a tab that missed a change of answers isn't applied to the new
   tab = open_saved(:last_visit, big_light_and_cheap, "")
   richer = saved_text(big_light_and_cheap.replace("1000", "1400"), "")
   tab.store(:local, "search", richer, is_heard: false)
-  tab.click("I can live with this: Carry 5.4 lb")
-  expect tab.texts(css(".price")) == ["$1,349"] and tab.is_visible(set_aside)
+  agree(tab, "Carry 5.4 lb")
+  expect tab.texts(css(".price")) == ["$1,349"] and tab.is_visible(no_longer_suits)
   expect tab.stored(:local, "search") == richer
 }
 
@@ -60,8 +60,8 @@ test "an offer isn't stretched over an answer that its tab missed, though the wi
   tab = open_saved(:last_visit, `{"habits":["modeling"],"budget":1100}`, "")
   theirs = saved_text(`{"habits":["modeling","data"],"run_alone":[],"budget":1100}`, "")
   tab.store(:local, "search", theirs, is_heard: false)
-  tab.click("I can live with this: Settle for a capable processor")
-  expect tab.texts(css("h1")) == ["No laptop does all of that"] and tab.is_visible(set_aside)
+  agree(tab, "Settle for a capable processor")
+  expect tab.texts(css("h1")) == ["No laptop does all of that"] and tab.is_visible(no_longer_suits)
   expect tab.stored(:local, "search") == theirs
 }
 
@@ -70,7 +70,7 @@ test "an unsuitable compromise is set aside even if the browser won't save" {
   tab.store(:local, "search", saved_text(big_light_and_cheap, spending(2000)))
   tab.set_storage_full(true)
   tab.visit("/?step=results")
-  expect tab.texts(css("h1")) == ["No laptop does all of that"] and tab.is_visible(set_aside)
+  expect tab.texts(css("h1")) == ["No laptop does all of that"] and tab.is_visible(no_longer_suits)
 }
 
 test "whatever was saved, the page shows laptops, or else a clash and an offer" (search: Search) {
@@ -90,9 +90,8 @@ test "whatever was saved, the page shows laptops, or else a clash and an offer" 
 }
 
 test "an example doesn't inherit a compromise, even one that would suit it" {
-  tab = open_tab("/")
-  tab.click("A filmmaker who wants it all")
-  tab.click("I can live with this: Settle for built-in graphics")
+  tab = shop_as("A filmmaker who wants it all")
+  agree(tab, "Settle for built-in graphics")
   tab.visit("/")
   tab.click("A filmmaker who wants it all")
   expect tab.texts(css("h1")) == ["No laptop does all of that"]
@@ -102,7 +101,7 @@ test "a buyer who tries an example's compromises can still get their own answers
   tab = open_tab("/")
   tab.click("Programming")
   tab.click("A filmmaker who wants it all")
-  tab.click("I can live with this: Settle for built-in graphics")
+  agree(tab, "Settle for built-in graphics")
   expect tab.is_visible("Undo")
   tab.click("Choose differently")
   tab.click(css(".offer:nth-child(2) button"))
@@ -147,7 +146,7 @@ test "however a buyer looks around, and for however long, Undo brings back their
   own = tab.stored(:local, "search")
   (first, second) = (each(replacers), each(replacers))
   for (button, pause) in [(first, 1s), (second, 1h), (first, 1h)] {
-    tab.click(role(:link, "Programs"))
+    go_to(tab, "Programs")
     if tab.is_enabled(button) { tab.click(button) }
     wait(pause)
   }
@@ -225,7 +224,7 @@ test "a search that was saved without its firm wishes still loads" {
 test "firm wishes go with their search, and come back with it" {
   tab = open_saved(:last_visit, big_light_and_cheap, "")
   tab.click("$1,000 or less")
-  tab.click(role(:link, "Programs"))
+  go_to(tab, "Programs")
   tab.click("A filmmaker who wants it all")
   expect not tab.is_checked("$1,600 or less")
   tab.click("3.5 lb or less")
@@ -237,7 +236,7 @@ test "firm wishes go with their search, and come back with it" {
 type Trial = agree_or_take_back | tick | shop_again | start_over
 
 fn try_out(tab: BrowserTab, trial: Trial) {
-  tab.click(role(:link, if trial == :shop_again { "Programs" } else { "Results" }))
+  go_to(tab, if trial == :shop_again { "Programs" } else { "Results" })
   control = match trial {
     :agree_or_take_back => css(".offer:first-child button, .agreement button")
     :tick => css(".pill:last-child input")
@@ -252,7 +251,7 @@ test "however a buyer tries out an example, Undo brings back their answers, comp
   set_time_limit(120s)
   tab = open_saved(:last_visit, big_light_and_cheap, "")
   tab.click("$1,000 or less")
-  tab.click("I can live with this: Carry 5.4 lb")
+  agree(tab, "Carry 5.4 lb")
   own = tab.stored(:local, "search")
   for trial in [Trial.shop_again, each(Trial.all), each(Trial.all), each(Trial.all)] {
     try_out(tab, trial)
@@ -285,13 +284,10 @@ test "after an example's compromise, Undo still ends with a new answer, a reload
   expect tab.is_visible("Undo")
   match each(Ending.all) {
     :new_answer => {
-      tab.click(role(:link, "Programs"))
+      go_to(tab, "Programs")
       tab.click("Video calls")
     }
-    :new_budget => {
-      tab.click(role(:link, "Budget"))
-      tab.type("Most you'd spend", "1650")
-    }
+    :new_budget => move_budget(tab, 1650, stay: true)
     :reload => tab.reload()
     :save_elsewhere => open_tab("/?step=results").click("Choose differently")
   }

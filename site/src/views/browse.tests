@@ -1,7 +1,7 @@
 import test_tabs { css }
 import ../rules/answers { Answers }
 import ../rules/habits { Habit }
-import ./visits { open_with }
+import ../visits { agree, open_with }
 
 with test_tabs
 
@@ -30,7 +30,7 @@ test "the catalog says what each laptop has, and why it does or doesn't fit" {
 
 test "a laptop that a compromise brought back fits" {
   tab = open_with("results", Answers { habits: [:flights, :sketching] })
-  tab.click("I can live with this: Carry 3.0 lb")
+  agree(tab, "Carry 3.0 lb")
   tab.click("See how the rest of the catalog compares")
   expect tab.texts(css(".fits")) == ["Fits at $1,049"]
   expect tab.texts(css("tbody tr:first-child td")).has("14-inch optional true color with a pen")

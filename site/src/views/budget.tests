@@ -1,10 +1,8 @@
-import test_tabs { BrowserTab, css, role }
+import test_tabs { BrowserTab, css }
 import ../rules/answers { Answers }
 import ../rules/builds { all_builds }
 import ../rules/catalog { catalog }
-import ./visits { open_phone, open_with }
-
-const slider = "Most you'd spend"
+import ../visits { agree, go_to, open_phone, open_with, slider }
 
 expect catalog.flat_map(all_builds).all(it => it.price() < slider_end)
 
@@ -13,7 +11,7 @@ test "the chart has the prices with upgrades, and dims those that are over budge
   expect tab.texts(css(".amount")) == ["No limit"]
   expect tab.texts(css(".budget .name"))
     == ["Penny Flip 13 $649", "Gesso Sketch 14 $1,139", "Gesso Easel 16 $1,849"]
-  tab.type("Most you'd spend", "900")
+  tab.type(slider, "900")
   expect tab.texts(css(".amount")) == ["$900"]
   expect tab.texts(css(".over b")) == ["$1,139", "$1,849"]
   expect tab.texts(css(".tally")) == ["1 of 20 laptops fit, from $649"]
@@ -26,7 +24,7 @@ test "the chart has the prices with upgrades, and dims those that are over budge
 test "the far end of the slider lifts the limit" with test_tabs {
   tab = open_with("budget", Answers { budget: 500 })
   expect tab.texts(css(".need strong")) == ["$500 or less"]
-  tab.type("Most you'd spend", "4500")
+  tab.type(slider, "4500")
   expect tab.texts(css(".amount")) == ["No limit"] and tab.count(css(".need")) == 0
 }
 
@@ -45,7 +43,7 @@ test "a laptop whose upgrade takes it over the budget is dimmed" with test_tabs 
 
 test "the chart has the laptops that a compromise brought back" with test_tabs {
   tab = open_with("results", Answers { habits: [:flights, :large_text] })
-  tab.click("I can live with this: Carry 2.9 lb")
+  agree(tab, "Carry 2.9 lb")
   tab.visit("/?step=budget")
   expect tab.texts(css(".budget .name")) == ["Aloft Heron 16 $1,349"]
 }
@@ -55,7 +53,7 @@ fn open_students_budget() -> BrowserTab {
   tab = open_phone()
   tab.click("Programming")
   tab.click("A student")
-  tab.click(role(:link, "Budget"))
+  go_to(tab, "Budget")
   tab
 }
 
@@ -68,7 +66,7 @@ test "a swipe that starts on the slider's track only scrolls the page" with test
   expect tab.bounding_box(slider).y < track.y - 100.0
   expect tab.texts(css(".amount")) == ["$1,200"] and tab.value(slider) == "1200"
   tab.click("Undo")
-  tab.click(role(:link, "Programs"))
+  go_to(tab, "Programs")
   expect tab.is_checked("Programming") and not tab.is_checked("Dozens of tabs")
 }
 

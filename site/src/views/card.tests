@@ -1,7 +1,7 @@
-import test_tabs { BrowserTab, css, open_tab }
+import test_tabs { BrowserTab, css }
 import ../rules/answers { Answers }
 import ../rules/habits { Habit }
-import ./visits { open_with }
+import ../visits { agree, open_with, shop_as }
 
 with test_tabs
 
@@ -10,8 +10,7 @@ fn receipt(tab: BrowserTab, laptop: Str) -> List<Text> {
 }
 
 test "shares are rounded to the nearest $5, and prices aren't" {
-  tab = open_tab("/")
-  tab.click("A photographer")
+  tab = shop_as("A photographer")
   expect receipt(tab, "Aloft Falcon 13") == [
     "Base model $1,499",
     "2 TB of storage +$490",
@@ -80,7 +79,7 @@ test "a part that's halfway goes up" {
 
 test "a bargain's shares are rounded, and its saving isn't" {
   tab = open_with("results", Answers { habits: [:tabs, :coding, :commute, :full_day] })
-  tab.click("I can live with this: Carry 3.6 lb")
+  agree(tab, "Carry 3.6 lb")
   if each(false, true) { tab.reload() }
   expect tab.is_visible("This saves $300. Without it, the lowest price is $979.")
   expect receipt(tab, "Penny Campus 14") == [
@@ -95,8 +94,7 @@ test "a bargain's shares are rounded, and its saving isn't" {
 }
 
 test "shares that are already round figures stay as they are" {
-  tab = open_tab("/")
-  tab.click("A student")
+  tab = shop_as("A student")
   expect receipt(tab, "Aloft Wren 13") == [
     "Base model $849",
     "16 GB of memory +$150",
@@ -112,9 +110,8 @@ test "shares that are already round figures stay as they are" {
 
 // The exact parts are $53.33, $13.33 and $13.33, whose nearest figures come to $85.
 test "shares add up to their upgrade's price, even if the nearest figures don't" {
-  tab = open_tab("/")
-  tab.click("A student")
-  tab.click("I can live with this: Carry 3.6 lb")
+  tab = shop_as("A student")
+  agree(tab, "Carry 3.6 lb")
   expect receipt(tab, "Penny Campus 14")[1..5] == [
     "16 GB of memory +$80",
     "$50 for dozens of tabs",
@@ -126,7 +123,7 @@ test "shares add up to their upgrade's price, even if the nearest figures don't"
 test "an answer that's left off is still named when its need has been relaxed" {
   habits: List<Habit> = [:office, :coding, :video_editing, :data, :many_photos]
   tab = open_with("results", Answers { habits, run_alone: [:office] })
-  tab.click("I can live with this: Get by with 1 TB of storage")
+  agree(tab, "Get by with 1 TB of storage")
   expect receipt(tab, "Gesso Easel 16")[5..] == [
     "1 TB of storage +$150",
     "$10 for programming",
@@ -145,7 +142,7 @@ test "an answer that's left off is still named when its need has been relaxed" {
 test "a relaxed need doesn't name its answers if the receipts leave none of them off" {
   habits: List<Habit> = [:office, :coding, :video_editing, :data, :many_photos]
   tab = open_with("results", Answers { habits, run_alone: [:office] })
-  tab.click("I can live with this: Get by with 32 GB of memory")
+  agree(tab, "Get by with 32 GB of memory")
   expect tab.texts(css(".needs li:has(.conceded) small"))
     == ["a compromise, in place of “34 GB of memory”"]
 }

@@ -1,12 +1,10 @@
-import test_tabs { BrowserTab, css, open_tab, role }
+import test_tabs { BrowserTab, css, open_tab }
 import ../rules/answers { Answers }
-import ./visits { answer, open_with }
+import ../visits { agree, answer, answers_changed, move_budget, open_with, shop_as, slider }
 
 with test_tabs
 
 const big_light_and_cheap = Answers { habits: [:web, :commute, :large_text], budget: 1000 }
-const spend_more = "I can live with this: Spend $1,349"
-const set_aside = "Your answers changed, so we've set your compromise aside."
 
 test "the clash names just the wishes at fault, and each offer says what it costs and brings" {
   tab = open_with("results", big_light_and_cheap)
@@ -58,26 +56,23 @@ test "offers leave firm wishes alone, and a buyer who's firm on a whole clash is
 
 test "a compromise outlasts a reload, but not a change to the wish that it relaxed" {
   tab = open_with("results", big_light_and_cheap)
-  tab.click(spend_more)
+  agree(tab, "Spend $1,349")
   tab.reload()
   expect tab.texts(css(".need small")).last() == "a compromise, in place of “$1,000 or less”"
-  tab.click(role(:link, "Budget"))
-  tab.type("Most you'd spend", "900")
-  expect tab.is_visible(set_aside)
-  tab.type("Most you'd spend", "1000")
+  move_budget(tab, 900, stay: true)
+  expect tab.is_visible(answers_changed)
+  tab.type(slider, "1000")
   tab.click("Find my laptop")
   expect tab.texts(css("h1")) == ["No laptop does all of that"]
 }
 
 test "a filmmaker who raises the budget isn't left to get by with too little memory" {
-  tab = open_tab("/")
-  tab.click("A filmmaker who wants it all")
+  tab = shop_as("A filmmaker who wants it all")
   tab.click(css(".offer:nth-child(4) button"))
   expect tab.texts(css("article h2")) == ["Cinder Dart 14"]
   expect tab.is_visible("Get by with 16 GB of memory")
-  tab.click(role(:link, "Budget"))
-  tab.type("Most you'd spend", "2000")
-  expect tab.is_visible(set_aside)
+  move_budget(tab, 2000, stay: true)
+  expect tab.is_visible(answers_changed)
   tab.click("Find my laptop")
   expect not tab.is_visible("Get by with 16 GB of memory")
   expect tab.texts(css(".offer:first-child h3")) == ["Carry 3.7 lb"]
@@ -86,7 +81,7 @@ test "a filmmaker who raises the budget isn't left to get by with too little mem
 test "two tabs work on one search" {
   first = open_with("results", big_light_and_cheap)
   second = open_tab("/?step=travel")
-  first.click(spend_more)
+  agree(first, "Spend $1,349")
   expect second.texts(css(".tally")) == ["1 of 20 laptops fit, from $1,349"]
   second.click("Desk to sofa")
   expect first.texts(css(".price")) == ["$649"] and first.count(css(".agreement")) == 0
@@ -112,58 +107,56 @@ test "clashes after the third are only counted" {
 test "a buyer who won't budge on the budget, and chooses differently, isn't asked to spend more" {
   tab = open_with("results", big_light_and_cheap)
   tab.click("$1,000 or less")
-  tab.click("I can live with this: Carry 5.4 lb")
+  agree(tab, "Carry 5.4 lb")
   tab.click("Choose differently")
-  expect tab.is_checked("$1,000 or less") and not tab.is_visible(spend_more)
+  expect tab.is_checked("$1,000 or less")
+    and not tab.is_visible("I can live with this: Spend $1,349")
 }
-
-const built_in = "I can live with this: Settle for built-in graphics"
 
 fn recommended(tab: BrowserTab) -> List<Text> { tab.texts(css("article h2, article .price")) }
 
 fn filmmaker_with_built_in_graphics() -> BrowserTab {
-  tab = open_tab("/")
-  tab.click("A filmmaker who wants it all")
-  tab.click(built_in)
+  tab = shop_as("A filmmaker who wants it all")
+  agree(tab, "Settle for built-in graphics")
   tab
 }
 
 fn designer_with_a_capable_processor() -> BrowserTab {
   tab = open_with("results", Answers { habits: [:modeling], budget: 1100 })
-  tab.click("I can live with this: Settle for a capable processor")
+  agree(tab, "Settle for a capable processor")
   tab
 }
 
 test "a compromise that lets down a new answer is set aside, until it's agreed to again" {
   tab = filmmaker_with_built_in_graphics()
   answer(tab, "Games", "Online with friends")
-  expect tab.texts(css("h1")) == ["No laptop does all of that"] and tab.is_visible(set_aside)
-  tab.click(built_in)
+  expect tab.texts(css("h1")) == ["No laptop does all of that"] and tab.is_visible(answers_changed)
+  agree(tab, "Settle for built-in graphics")
   expect recommended(tab) == ["Oakum Tinker 14", "$1,419"]
   tab.reload()
   expect recommended(tab) == ["Oakum Tinker 14", "$1,419"]
   answer(tab, "Games", "Not on this laptop")
-  expect recommended(tab) == ["Oakum Tinker 14", "$1,329"] and not tab.is_visible(set_aside)
+  expect recommended(tab) == ["Oakum Tinker 14", "$1,329"] and not tab.is_visible(answers_changed)
 
   // An answer that was dropped is new again.
   answer(tab, "Games", "Online with friends")
-  expect recommended(tab).is_empty() and tab.is_visible(set_aside)
+  expect recommended(tab).is_empty() and tab.is_visible(answers_changed)
 }
 
 test "a compromise is set aside even if the answer that it lets down asks for less than the wish" {
   tab = designer_with_a_capable_processor()
   answer(tab, "Programs", "Crunching data")
-  expect tab.texts(css("h1")) == ["No laptop does all of that"] and tab.is_visible(set_aside)
+  expect tab.texts(css("h1")) == ["No laptop does all of that"] and tab.is_visible(answers_changed)
 }
 
 test "a compromise outlasts a new answer that asks nothing of the part that it gave up" {
   tab = filmmaker_with_built_in_graphics()
   answer(tab, "Games", "Cozy and classic games")
-  expect recommended(tab) == ["Oakum Tinker 14", "$1,419"] and not tab.is_visible(set_aside)
+  expect recommended(tab) == ["Oakum Tinker 14", "$1,419"] and not tab.is_visible(answers_changed)
 }
 
 test "a compromise outlasts a new answer that it's just enough for" {
   tab = designer_with_a_capable_processor()
   answer(tab, "Programs", "Programming")
-  expect recommended(tab) == ["Cinder Spark 15", "$1,019"] and not tab.is_visible(set_aside)
+  expect recommended(tab) == ["Cinder Spark 15", "$1,019"] and not tab.is_visible(answers_changed)
 }

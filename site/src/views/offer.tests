@@ -1,11 +1,11 @@
-import test_tabs { BrowserTab, css, open_blank_tab, role }
+import test_tabs { BrowserTab, css, open_blank_tab }
 import ../rules/answers { Answers }
 import ../rules/catalog { catalog }
 import ../rules/habits { Habit }
 import ../rules/search { Search }
 import ../rules/wishes { needs_from }
+import ../visits { agree, answer, go_to, open_with }
 import ../wording { listed }
-import ./visits { answer, open_with }
 
 with test_tabs
 
@@ -68,8 +68,8 @@ test "a processor that's enough for a later answer doesn't name it" {
   said = "A top-tier one would finish your heavy jobs sooner. It falls short for 3D design."
   tab = open_with("results", Answers { habits: [:modeling], budget: 1100 })
   expect tab.is_visible(said)
-  tab.click("I can live with this: Settle for a capable processor")
-  tab.click(role(:link, "Programs"))
+  agree(tab, "Settle for a capable processor")
+  go_to(tab, "Programs")
   tab.click("Programming")
   tab.back()
   expect tab.texts(css(".agreement .terms p")) == [said]
@@ -88,8 +88,8 @@ test "a search that was saved earlier keeps its compromise, which names today's 
   expect tab.texts(css(".agreement .terms p")) == ["{said} video editing and online games."]
   tab.click("Choose differently")
   expect tab.texts(css(".offer .terms p")).has("{said} video editing and online games.")
-  tab.click("I can live with this: Settle for built-in graphics")
-  tab.click(role(:link, "Games"))
+  agree(tab, "Settle for built-in graphics")
+  go_to(tab, "Games")
   tab.click("Not on this laptop")
   tab.back()
   expect tab.texts(css(".agreement .terms p")) == ["{said} video editing."]
@@ -132,7 +132,7 @@ test "a processor, graphics or memory concession names just the answers that it 
 
 test "a memory compromise that lets down only a game says when the programs outgrow it too" {
   tab = open_with("results", Answers { habits: [:online_games], budget: 850 })
-  tab.click("I can live with this: Get by with 8 GB of memory")
+  agree(tab, "Get by with 8 GB of memory")
   for_games =
     "That's 4 GB short of 12 GB. It's too little for online games, even with nothing else open."
   for_both =

@@ -1,24 +1,19 @@
-import test_tabs { BrowserTab, css, open_blank_tab, open_tab, role }
+import test_tabs { BrowserTab, css, open_blank_tab, open_tab }
 import ../rules/answers { Answers }
 import ../rules/habits { Habit }
-import ./visits { answer, open_with }
+import ../visits {
+  agree, answer, answers_changed, go_to, move_budget, no_longer_suits, open_with, shop_as,
+}
 
 with test_tabs
 
 const heading = "Could you pay less?"
-const carry_more = "I can live with this: Carry 3.6 lb"
 
 const student_bargains: List<Text> = [
   "Save $350, Plug in after 9 hours, Penny Campus 14 $629",
   "Save $300, Carry 3.6 lb, Penny Campus 14 $679",
   "Save $130, Get by with 8 GB of memory, Aloft Wren 13 $849",
 ]
-
-fn shop_as(example: Str) -> BrowserTab {
-  tab = open_tab("/")
-  tab.click(example)
-  tab
-}
 
 fn offered(tab: BrowserTab) -> List<Text> {
   tab.texts(css(".saving, .bargain h3, .cheapest")).chunks(3).map(it => it.join(", "))
@@ -79,7 +74,7 @@ test "there's no section if there's no bargain, or if nothing fits" {
 
 test "an agreed bargain is priced and marked as any compromise is, and says what it saves" {
   tab = shop_as("A student")
-  tab.click(carry_more)
+  agree(tab, "Carry 3.6 lb")
   if each(false, true) { tab.reload() }
   expect tab.texts(css("article h2, .price"))
     == ["Penny Campus 14", "$679", "Aloft Wren 13", "$999", "Aloft Tern 14", "$1,149"]
@@ -97,14 +92,10 @@ test "the bargains fit a phone, and agreeing to one brings the buyer back up to 
   tab = shop_as("A student")
   tab.resize(320, 740)
   expect offered(tab) == student_bargains and not tab.overflows_horizontally(css("html"))
-  tab.click(carry_more)
+  agree(tab, "Carry 3.6 lb")
   expect tab.is_focused(css("h1")) and tab.bounding_box(css("h1")).y > 0.0
   expect not tab.overflows_horizontally(css("html"))
 }
-
-const plug_in = "I can live with this: Plug in after 9 hours"
-const answers_changed = "Your answers changed, so we've set your compromise aside."
-const unsuitable = "Your compromise no longer suits your answers, so we've set it aside."
 
 const carrying_more: List<Text> = [
   "Carry 3.6 lb",
@@ -113,27 +104,21 @@ const carrying_more: List<Text> = [
 
 fn agreement(tab: BrowserTab) -> List<Text> { tab.texts(css(".agreement h3, .saved")) }
 
-fn set_budget(tab: BrowserTab, dollars: Int) {
-  tab.click(role(:link, "Budget"))
-  tab.type("Most you'd spend", "{dollars}")
-  tab.click(role(:link, "Results"))
-}
-
 test "a bargain outlasts a lower budget, until no laptop fits with it" {
   tab = shop_as("A student")
-  tab.click(carry_more)
-  set_budget(tab, 700)
+  agree(tab, "Carry 3.6 lb")
+  move_budget(tab, 700)
   tab.reload()
   expect agreement(tab) == carrying_more and tab.texts(css("article h2")) == ["Penny Campus 14"]
-  set_budget(tab, 1200)
+  move_budget(tab, 1200)
   expect agreement(tab) == carrying_more
-  set_budget(tab, 650)
+  move_budget(tab, 650)
   expect agreement(tab).is_empty() and tab.is_visible(answers_changed)
 }
 
 test "a bargain stays when its saving drops under $100" {
   tab = shop_as("A student")
-  tab.click(plug_in)
+  agree(tab, "Plug in after 9 hours")
   answer(tab, "Travel", "Out now and then")
   expect agreement(tab)
     == ["Plug in after 9 hours", "This saves $50. Without it, the lowest price is $679."]
@@ -141,7 +126,7 @@ test "a bargain stays when its saving drops under $100" {
 
 test "a bargain is set aside when a gentler figure would get the same price" {
   tab = shop_as("A student")
-  tab.click(plug_in)
+  agree(tab, "Plug in after 9 hours")
   answer(tab, "Programs", "Dozens of tabs")
   expect agreement(tab).is_empty() and tab.is_visible(answers_changed)
   expect offered(tab)[0] == "Save $520, Plug in after 10 hours, Penny Sprout 12 $329"
@@ -151,15 +136,14 @@ test "a bargain that lets down a new answer is set aside, and offered again" {
   tab = open_with("results", Answers { habits: [:large_text, :sketching] })
   smaller = "Save $1,270, Work on a 13-inch screen, Penny Flip 13 $579"
   expect offered(tab) == [smaller]
-  tab.click("I can live with this: Work on a 13-inch screen")
+  agree(tab, "Work on a 13-inch screen")
   answer(tab, "Screen", "Two windows side by side")
   expect offered(tab) == [smaller] and tab.is_visible(answers_changed)
 }
 
 test "a bargain is set aside when nothing would fit without it at any price" {
   tab = open_with("results", Answers { habits: [:large_text, :sketching] })
-  smaller = "I can live with this: Work on a 13-inch screen"
-  tab.click(smaller)
+  agree(tab, "Work on a 13-inch screen")
   answer(tab, "Travel", "In my bag every day")
   expect tab.texts(css("h1")) == ["No laptop does all of that"] and tab.is_visible(answers_changed)
 }
@@ -167,31 +151,31 @@ test "a bargain is set aside when nothing would fit without it at any price" {
 test "a compromise that was agreed because nothing fitted doesn't turn into a bargain" {
   tab = shop_as("A student")
   if each(false, true) {
-    tab.click(carry_more)
+    agree(tab, "Carry 3.6 lb")
     tab.click("Choose differently")
   }
 
-  set_budget(tab, 700)
-  tab.click(carry_more)
+  move_budget(tab, 700)
+  agree(tab, "Carry 3.6 lb")
   expect agreement(tab) == ["Carry 3.6 lb"]
-  set_budget(tab, 1200)
+  move_budget(tab, 1200)
   expect offered(tab) == student_bargains and tab.is_visible(answers_changed)
 }
 
 test "the ticks are the same ones as when nothing fits" {
   tab = shop_as("A student")
   tab.click("11 hours of battery")
-  set_budget(tab, 700)
+  move_budget(tab, 700)
   expect tab.is_checked("11 hours of battery")
   tab.click("3.5 lb or less")
-  set_budget(tab, 1200)
+  move_budget(tab, 1200)
   expect offered(tab) == student_bargains[2..]
 }
 
 test "two tabs share a bargain" {
   first = shop_as("A student")
   second = open_tab("/?step=results")
-  first.click(carry_more)
+  agree(first, "Carry 3.6 lb")
   expect agreement(second) == carrying_more and offered(second).is_empty()
   second.click("Choose differently")
   expect offered(first) == student_bargains
@@ -199,10 +183,10 @@ test "two tabs share a bargain" {
 
 test "Undo brings back a bargain, even after trying one of an example's" {
   tab = shop_as("A student")
-  tab.click(carry_more)
-  tab.click(role(:link, "Programs"))
+  agree(tab, "Carry 3.6 lb")
+  go_to(tab, "Programs")
   tab.click("A student")
-  tab.click(plug_in)
+  agree(tab, "Plug in after 9 hours")
   tab.click("Undo")
   expect agreement(tab) == carrying_more
 }
@@ -215,12 +199,12 @@ fn saved_student(budget: Int, compromise: Str = `"agreed":[]`) -> Text {
 test "an offer is a bargain only if its card was, even in a tab that missed a change of budget" {
   tab = shop_as("A student")
   tab.store(:local, "search", saved_student(700), is_heard: false)
-  tab.click(carry_more)
+  agree(tab, "Carry 3.6 lb")
   expect agreement(tab) == carrying_more
   tab.click("Choose differently")
   tab.store(:local, "search", saved_student(1200), is_heard: false)
-  tab.click(carry_more)
-  expect offered(tab) == student_bargains and tab.is_visible(unsuitable)
+  agree(tab, "Carry 3.6 lb")
+  expect offered(tab) == student_bargains and tab.is_visible(no_longer_suits)
 }
 
 fn saved_bargain(feature: Str, concessions: [(Str, Int, Int)]) -> Text {
@@ -232,9 +216,9 @@ test "a saved compromise is a bargain only if it's marked as one" {
   tab = open_tab("/?step=results")
   marked = saved_student(1200, compromise: saved_bargain("weight", [("weight", 35, 36)]))
   tab.store(:local, "search", marked)
-  expect agreement(tab) == carrying_more and not tab.is_visible(unsuitable)
+  expect agreement(tab) == carrying_more and not tab.is_visible(no_longer_suits)
   tab.store(:local, "search", marked.replace(`,"bargain_on":"weight"`, ""))
-  expect offered(tab) == student_bargains and tab.is_visible(unsuitable)
+  expect offered(tab) == student_bargains and tab.is_visible(no_longer_suits)
 }
 
 test "a saved bargain that's malformed is set aside, and the answers are kept" {
@@ -249,7 +233,7 @@ test "a saved bargain that's malformed is set aside, and the answers are kept" {
   tab = open_blank_tab()
   tab.store(:local, "search", saved_student(1200, compromise: compromise))
   tab.visit("/?step=results")
-  expect offered(tab) == student_bargains and tab.is_visible(unsuitable)
+  expect offered(tab) == student_bargains and tab.is_visible(no_longer_suits)
 }
 
 // Each of these would save money, at the gentlest figure for its price.
@@ -263,5 +247,5 @@ test "a saved bargain is set aside if its wish may not give, or not that far" {
   tab = open_tab("/?step=results")
   compromise = saved_bargain(concession.0, [concession])
   tab.store(:local, "search", "\{\"answers\":\{\"habits\":{habits}},{compromise}}")
-  expect agreement(tab).is_empty() and tab.is_visible(unsuitable)
+  expect agreement(tab).is_empty() and tab.is_visible(no_longer_suits)
 }

@@ -1,6 +1,6 @@
 import test_tabs { css, open_tab }
 import ../rules/answers { Answers }
-import ./visits { open_with }
+import ../visits { open_with }
 
 with test_tabs
 
