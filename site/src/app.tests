@@ -1,5 +1,6 @@
 import test_tabs { css, open_tab, wait }
 import ./rules/habits { Habit }
+import ./saves { Save, save_elsewhere, saved_text, student }
 import ./visits { agree, go_to, open_phone, open_with, shop_as }
 
 with test_tabs
@@ -81,10 +82,10 @@ test "every step shows the same at /index.html as at /" {
 test "Undo outlasts a button that leads away from /index.html" {
   tab = open_tab("/index.html")
   tab.click("3D design")
-  own = tab.stored(:local, "search")
+  own = saved_text(tab)
   tab.click(each("A student", "Start over"))
   tab.click("Undo")
-  expect tab.stored(:local, "search") == own
+  expect saved_text(tab) == own
 }
 
 test "every unknown address has a way to the first question" {
@@ -145,7 +146,7 @@ test "a buyer who takes a minute over an example can still get their own answers
 
 test "saved answers that can't be read give a fresh start" {
   tab = open_tab("/")
-  tab.store(:local, "search", `{"answers":{"habits":["juggling"]}}`)
+  save_elsewhere(tab, Save { habits: ["juggling"], left_out: ["run_alone", "agreed", "firm"] })
   tab.reload()
   tab.click("Programming")
   expect tab.is_checked("Programming")
@@ -201,7 +202,7 @@ test "a swipe from any control on any screen leaves the answers, the compromise 
   tab.click("A filmmaker who wants it all")
   agree(tab, "Settle for built-in graphics")
   go_to(tab, each(Step.all).label)
-  saved = tab.stored(:local, "search")
+  saved = saved_text(tab)
   (page, controls) = (css("html"), css("input, select, button"))
   for at in 0..tab.bounding_boxes(controls).size {
     tab.scroll_by(page, 0.0, tab.bounding_boxes(controls)[at].y - 300.0)
@@ -211,6 +212,6 @@ test "a swipe from any control on any screen leaves the answers, the compromise 
     tab.finger_down(page, x, y)
     tab.finger_move(page, x, if control.y < 100.0 { y + 60.0 } else { y - 60.0 })
     tab.finger_up()
-    expect tab.stored(:local, "search") == saved and tab.is_visible("Undo")
+    expect saved_text(tab) == saved and tab.is_visible("Undo")
   }
 }

@@ -1,73 +1,56 @@
 import json
 import test_tabs { BrowserTab, css, open_blank_tab, open_tab, wait }
+import ./saves {
+  Save, Source, big_light_and_cheap, open_saved, save_elsewhere, saved_text, spending, student,
+}
 import ./visits { agree, go_to, move_budget, no_longer_suits, shop_as }
 
 with test_tabs
 
-const big_light_and_cheap = `{"habits":["commute","large_text"],"run_alone":[],"budget":1000}`
-
-type Source = last_visit | other_tab
-
-fn saved_text(said: Str, concessions: Str) -> Text {
-  "\{\"answers\":{said},\"agreed\":[{concessions}],\"firm\":[]}"
-}
-
-fn open_saved(source: Source, said: Str, concessions: Str) -> BrowserTab {
-  tab = open_blank_tab()
-  if source == :other_tab { tab.visit("/?step=results") }
-  tab.store(:local, "search", saved_text(said, concessions))
-  if source == :last_visit { tab.visit("/?step=results") }
-  tab
-}
-
-fn spending(accepted: Int) -> Text { "[\"price\",\{\"wished\":1000,\"accepted\":{accepted}}]" }
-
 test "a saved compromise that asks for more is set aside, and the answers are kept" {
-  said = each(
-    `{"habits":["tabs"],"run_alone":[],"budget":null}`,
-    `{"habits":["tabs","flights"],"run_alone":[],"budget":null}`,
-  )
-  tab = open_saved(each(Source.all), said, `["memory",{"wished":8,"accepted":64}]`)
+  habits: List<Text> = each(["tabs"], ["tabs", "flights"])
+  raised = Save { habits, has_null_budget: true, agreed: [("memory", 8, 64)] }
+  tab = open_saved(each(Source.all), raised)
   expect tab.texts(css(".price")) == ["$329", "$849", "$1,149"]
   expect tab.is_visible(no_longer_suits) and tab.count(css(".agreement")) == 0
-  expect tab.stored(:local, "search") == saved_text(said.replace(`,"budget":null`, ""), "")
+  expect saved_text(tab) == Save { habits }.text()
   tab.reload()
   expect not tab.is_visible(no_longer_suits)
 }
 
 test "a saved compromise is kept if it's just enough" {
-  tab = open_saved(each(Source.all), big_light_and_cheap, spending(1349))
+  tab = open_saved(each(Source.all), spending(1349))
   expect tab.texts(css(".agreement h3")) == ["Spend $1,349"] and not tab.is_visible(no_longer_suits)
 }
 
 test "a saved compromise that's too little or too much gives way to fresh offers" {
   accepted = each(1348, 1350, 1000, Int.max_value(), Int.min_value())
-  tab = open_saved(each(Source.all), big_light_and_cheap, spending(accepted))
+  tab = open_saved(each(Source.all), spending(accepted))
   expect tab.is_visible(no_longer_suits)
   expect tab.count(css(".clash")) == 1 and tab.count(css(".offer")) == 4
 }
 
 test "an offer in a tab that missed a change of answers isn't applied to the new ones" {
-  tab = open_saved(:last_visit, big_light_and_cheap, "")
-  richer = saved_text(big_light_and_cheap.replace("1000", "1400"), "")
-  tab.store(:local, "search", richer, is_heard: false)
+  tab = open_saved(:last_visit, big_light_and_cheap)
+  richer = Save { ..big_light_and_cheap, budget: 1400 }
+  save_elsewhere(tab, richer, is_heard: false)
   agree(tab, "Carry 5.4 lb")
   expect tab.texts(css(".price")) == ["$1,349"] and tab.is_visible(no_longer_suits)
-  expect tab.stored(:local, "search") == richer
+  expect saved_text(tab) == richer.text()
 }
 
 test "an offer isn't stretched over an answer that its tab missed, though the wish is the same" {
-  tab = open_saved(:last_visit, `{"habits":["modeling"],"budget":1100}`, "")
-  theirs = saved_text(`{"habits":["modeling","data"],"run_alone":[],"budget":1100}`, "")
-  tab.store(:local, "search", theirs, is_heard: false)
+  tab = open_saved(:last_visit, Save { habits: ["modeling"], budget: 1100 })
+  theirs = Save { habits: ["modeling", "data"], budget: 1100 }
+  save_elsewhere(tab, theirs, is_heard: false)
   agree(tab, "Settle for a capable processor")
   expect tab.texts(css("h1")) == ["No laptop does all of that"] and tab.is_visible(no_longer_suits)
-  expect tab.stored(:local, "search") == theirs
+  expect saved_text(tab) == theirs.text()
 }
 
 test "an unsuitable compromise is set aside even if the browser won't save" {
   tab = open_blank_tab()
-  tab.store(:local, "search", saved_text(big_light_and_cheap, spending(2000)))
+  save_elsewhere(tab, spending(2000))
   tab.set_storage_full(true)
   tab.visit("/?step=results")
   expect tab.texts(css("h1")) == ["No laptop does all of that"] and tab.is_visible(no_longer_suits)
@@ -106,17 +89,16 @@ test "a buyer who tries an example's compromises can still get their own answers
   tab.click("Choose differently")
   tab.click(css(".offer:nth-child(2) button"))
   tab.click("Undo")
-  expect tab.stored(:local, "search") == saved_text(`{"habits":["coding"],"run_alone":[]}`, "")
+  expect saved_text(tab) == Save { habits: ["coding"] }.text()
 }
 
 test "of two saved answers to one question, only the later is paid for" {
-  said = `{"habits":["office","some_photos","many_photos"],"run_alone":[]}`
-  tab = open_saved(each(Source.all), said, "")
+  tab = open_saved(each(Source.all), Save { habits: ["office", "some_photos", "many_photos"] })
 
   // That's 470 GB. With the snapshots too it would be 520 GB, and need the 1 TB drive.
   expect tab.texts(css("article:first-child .entry"))
     == ["Base model $399", "512 GB of storage +$50", "Total $449"]
-  tab.store(:local, "search", saved_text(`{"habits":["many_photos","some_photos"]}`, ""))
+  save_elsewhere(tab, Save { habits: ["many_photos", "some_photos"] })
   expect tab.texts(css(".need")) == ["110 GB of storage for your snapshots"]
 }
 
@@ -142,8 +124,8 @@ const replacers: List<Text> = [
 
 test "however a buyer looks around, and for however long, Undo brings back their own search" {
   set_time_limit(120s)
-  tab = open_saved(:last_visit, big_light_and_cheap, spending(1349))
-  own = tab.stored(:local, "search")
+  tab = open_saved(:last_visit, spending(1349))
+  own = saved_text(tab)
   (first, second) = (each(replacers), each(replacers))
   for (button, pause) in [(first, 1s), (second, 1h), (first, 1h)] {
     go_to(tab, "Programs")
@@ -152,7 +134,7 @@ test "however a buyer looks around, and for however long, Undo brings back their
   }
 
   tab.click("Undo")
-  expect tab.stored(:local, "search") == own
+  expect saved_text(tab) == own
 }
 
 test "an example that the buyer has changed, or chosen to keep, is their own search" {
@@ -161,17 +143,17 @@ test "an example that the buyer has changed, or chosen to keep, is their own sea
   tab.click("A student")
   tab.back()
   tab.click(each("Programming", "Dismiss"))
-  own = tab.stored(:local, "search")
+  own = saved_text(tab)
   tab.click("Start over")
   tab.click("Undo")
-  expect tab.stored(:local, "search") == own
+  expect saved_text(tab) == own
 }
 
 test "Undo doesn't erase answers from another tab that this one missed" {
   tab = open_tab("/")
   tab.click("3D design")
   tab.click("Start over")
-  tab.store(:local, "search", saved_text(`{"habits":["coding"]}`, ""), is_heard: false)
+  save_elsewhere(tab, Save { habits: ["coding"] }, is_heard: false)
   tab.click("Undo")
   expect tab.is_checked("Programming") and not tab.is_checked("3D design")
   expect tab.is_visible("Your search has changed in another tab, so we've left it as it is.")
@@ -180,7 +162,7 @@ test "Undo doesn't erase answers from another tab that this one missed" {
 test "Undo brings back answers from another tab that this one missed before starting over" {
   tab = open_tab("/")
   tab.click("3D design")
-  tab.store(:local, "search", saved_text(`{"habits":["modeling","coding"]}`, ""), is_heard: false)
+  save_elsewhere(tab, Save { habits: ["modeling", "coding"] }, is_heard: false)
   tab.click("Start over")
   tab.click("Undo")
   expect tab.is_checked("Programming") and tab.is_checked("3D design")
@@ -189,15 +171,15 @@ test "Undo brings back answers from another tab that this one missed before star
 // Presses a control and then any Undo. Another tab saves before the press at `moment`.
 fn saved_after(step: Str, control: Str, moment: Int, is_heard: Bool) -> Text? {
   tab = open_blank_tab(browser: if is_heard { "awake" } else { "asleep" })
-  tab.store(:local, "search", saved_text(big_light_and_cheap, spending(1349)))
+  save_elsewhere(tab, spending(1349))
   tab.visit("/?step={step}")
-  theirs = saved_text(`{"habits":["coding"],"run_alone":[]}`, "")
+  theirs = Save { habits: ["coding"] }
   for at, button in [control, "Undo"] {
-    if at == moment { tab.store(:local, "search", theirs, is_heard: is_heard) }
+    if at == moment { save_elsewhere(tab, theirs, is_heard: is_heard) }
     if tab.is_visible(button) { tab.click(button) }
   }
 
-  tab.stored(:local, "search")
+  saved_text(tab)
 }
 
 test "no control loses another tab's answer, whether or not this tab has heard of it" {
@@ -214,15 +196,16 @@ test "no control loses another tab's answer, whether or not this tab has heard o
   expect missed.contains("coding") and missed == saved_after(step, control, moment, true)
 }
 
-test "a search that was saved without its firm wishes still loads" {
-  tab = open_tab("/?step=results")
-  text = saved_text(big_light_and_cheap, spending(1349))
-  tab.store(:local, "search", text.replace(`,"firm":[]`, ""))
-  expect tab.texts(css(".agreement h3")) == ["Spend $1,349"]
+test "a search that was saved without its firm wishes, or its programs that run alone, still loads" {
+  left_out: List<Text> = each(["firm"], ["run_alone"], ["firm", "run_alone"])
+  bargain = Save { ..student, agreed: [("weight", 35, 36)], bargain_on: "weight" }
+  (save, terms) = each((spending(1349), "Spend $1,349"), (bargain, "Carry 3.6 lb"))
+  tab = open_saved(each(Source.all), Save { ..save, left_out })
+  expect tab.texts(css(".agreement h3")) == [terms] and not tab.is_visible(no_longer_suits)
 }
 
 test "firm wishes go with their search, and come back with it" {
-  tab = open_saved(:last_visit, big_light_and_cheap, "")
+  tab = open_saved(:last_visit, big_light_and_cheap)
   tab.click("$1,000 or less")
   go_to(tab, "Programs")
   tab.click("A filmmaker who wants it all")
@@ -249,17 +232,17 @@ fn try_out(tab: BrowserTab, trial: Trial) {
 
 test "however a buyer tries out an example, Undo brings back their answers, compromise and ticks" {
   set_time_limit(120s)
-  tab = open_saved(:last_visit, big_light_and_cheap, "")
+  tab = open_saved(:last_visit, big_light_and_cheap)
   tab.click("$1,000 or less")
   agree(tab, "Carry 5.4 lb")
-  own = tab.stored(:local, "search")
+  own = saved_text(tab)
   for trial in [Trial.shop_again, each(Trial.all), each(Trial.all), each(Trial.all)] {
     try_out(tab, trial)
     expect tab.is_visible("Undo")
   }
 
   tab.click("Undo")
-  expect tab.stored(:local, "search") == own
+  expect saved_text(tab) == own
 }
 
 test "trying out an example doesn't let Undo erase a save that this tab missed" {
@@ -269,12 +252,12 @@ test "trying out an example doesn't let Undo erase a save that this tab missed" 
   (has_agreed, trial) =
     each((false, Trial.tick), (false, Trial.agree_or_take_back), (true, Trial.agree_or_take_back))
   if has_agreed { try_out(tab, :agree_or_take_back) }
-  tab.store(:local, "search", saved_text(`{"habits":["coding"]}`, ""), is_heard: false)
+  save_elsewhere(tab, Save { habits: ["coding"] }, is_heard: false)
   try_out(tab, trial)
-  expect not tab.is_visible("Undo") and (tab.stored(:local, "search") else "").contains("coding")
+  expect not tab.is_visible("Undo") and (saved_text(tab) else "").contains("coding")
 }
 
-type Ending = new_answer | new_budget | reload | save_elsewhere
+type Ending = new_answer | new_budget | reload | other_tab_saves
 
 test "after an example's compromise, Undo still ends with a new answer, a reload or another's save" {
   tab = open_tab("/")
@@ -289,7 +272,7 @@ test "after an example's compromise, Undo still ends with a new answer, a reload
     }
     :new_budget => move_budget(tab, 1650, stay: true)
     :reload => tab.reload()
-    :save_elsewhere => open_tab("/?step=results").click("Choose differently")
+    :other_tab_saves => open_tab("/?step=results").click("Choose differently")
   }
 
   expect not tab.is_visible("Undo")

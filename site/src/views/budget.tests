@@ -2,6 +2,7 @@ import test_tabs { BrowserTab, css }
 import ../rules/answers { Answers }
 import ../rules/builds { all_builds }
 import ../rules/catalog { catalog }
+import ../saves { saved_text, student }
 import ../visits { agree, go_to, open_phone, open_with, slider }
 
 expect catalog.flat_map(all_builds).all(it => it.price() < slider_end)
@@ -90,7 +91,7 @@ test "a swipe from the slider that scrolls changes nothing, whatever its start o
     with test_tabs {
   set_time_limit(120s)
   tab = open_students_budget()
-  saved = tab.stored(:local, "search")
+  saved = saved_text(tab)
   track = tab.bounding_box(slider)
   thumb = thumb_at(1200, track.width)
   (x, y) = (each(2.0, thumb - 6.0, thumb, thumb + 6.0, track.width - 2.0), track.height / 2.0)
@@ -108,7 +109,7 @@ test "a swipe from the slider that scrolls changes nothing, whatever its start o
     for (across, up) in [turn, end] { tab.finger_move(slider, x + inward * across, y - up) }
     tab.finger_up()
     expect tab.bounding_box(slider).y < track.y
-    expect tab.stored(:local, "search") == saved and tab.is_visible("Undo")
+    expect saved_text(tab) == saved and tab.is_visible("Undo")
     expect tab.value(slider) == "1200"
     tab.scroll_by(css("main"), 0.0, -1000.0)
   }

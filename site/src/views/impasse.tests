@@ -4,10 +4,11 @@ import ../visits { agree, answer, answers_changed, move_budget, open_with, shop_
 
 with test_tabs
 
-const big_light_and_cheap = Answers { habits: [:web, :commute, :large_text], budget: 1000 }
+// Email adds a wish for memory, which has no part in the clash.
+const emailing_commuter = Answers { habits: [:web, :commute, :large_text], budget: 1000 }
 
 test "the clash names just the wishes at fault, and each offer says what it costs and brings" {
-  tab = open_with("results", big_light_and_cheap)
+  tab = open_with("results", emailing_commuter)
   expect tab.texts(css(".clash h2")) == ["You can have any 2 of these, but not all 3."]
   expect tab.texts(css(".clash strong")) == ["16-inch screen", "3.5 lb or less", "$1,000 or less"]
   expect tab.texts(css(".offer h3")) == [
@@ -31,7 +32,7 @@ test "the clash names just the wishes at fault, and each offer says what it cost
 }
 
 test "each offer leads to the laptops that it promised, and can be taken back" {
-  tab = open_with("results", big_light_and_cheap)
+  tab = open_with("results", emailing_commuter)
   for place in 1..=4 {
     promised = tab.texts(css(".offer:nth-child({place}) .returning b"))
     terms = tab.texts(css(".offer:nth-child({place}) h3"))
@@ -44,7 +45,7 @@ test "each offer leads to the laptops that it promised, and can be taken back" {
 }
 
 test "offers leave firm wishes alone, and a buyer who's firm on a whole clash is told" {
-  tab = open_with("results", big_light_and_cheap)
+  tab = open_with("results", emailing_commuter)
   tab.click("16-inch screen")
   tab.click("$1,000 or less")
   expect tab.texts(css(".offer h3")) == ["Carry 5.4 lb"]
@@ -55,7 +56,7 @@ test "offers leave firm wishes alone, and a buyer who's firm on a whole clash is
 }
 
 test "a compromise outlasts a reload, but not a change to the wish that it relaxed" {
-  tab = open_with("results", big_light_and_cheap)
+  tab = open_with("results", emailing_commuter)
   agree(tab, "Spend $1,349")
   tab.reload()
   expect tab.texts(css(".need small")).last() == "a compromise, in place of “$1,000 or less”"
@@ -79,7 +80,7 @@ test "a filmmaker who raises the budget isn't left to get by with too little mem
 }
 
 test "two tabs work on one search" {
-  first = open_with("results", big_light_and_cheap)
+  first = open_with("results", emailing_commuter)
   second = open_tab("/?step=travel")
   agree(first, "Spend $1,349")
   expect second.texts(css(".tally")) == ["1 of 20 laptops fit, from $1,349"]
@@ -105,7 +106,7 @@ test "clashes after the third are only counted" {
 }
 
 test "a buyer who won't budge on the budget, and chooses differently, isn't asked to spend more" {
-  tab = open_with("results", big_light_and_cheap)
+  tab = open_with("results", emailing_commuter)
   tab.click("$1,000 or less")
   agree(tab, "Carry 5.4 lb")
   tab.click("Choose differently")

@@ -1,9 +1,10 @@
-import test_tabs { BrowserTab, css, open_blank_tab }
+import test_tabs { BrowserTab, css }
 import ../rules/answers { Answers }
 import ../rules/catalog { catalog }
 import ../rules/habits { Habit }
 import ../rules/search { Search }
 import ../rules/wishes { needs_from }
+import ../saves { Save, open_saved }
 import ../visits { agree, answer, go_to, open_with }
 import ../wording { listed }
 
@@ -76,12 +77,12 @@ test "a processor that's enough for a later answer doesn't name it" {
 }
 
 test "a search that was saved earlier keeps its compromise, which names today's answers" {
-  tab = open_blank_tab()
-  habits = `["tabs","video_editing","some_photos","commute","full_day","online_games"]`
-  rest =
-    `"run_alone":[],"budget":1600},"agreed":[["graphics",{"wished":2,"accepted":1}]],"firm":[]}`
-  tab.store(:local, "search", "\{\"answers\":\{\"habits\":{habits},{rest}")
-  tab.visit("/?step=results")
+  tab = open_saved(:last_visit, Save {
+    habits: ["tabs", "video_editing", "some_photos", "commute", "full_day", "online_games"],
+    budget: 1600,
+    agreed: [("graphics", 2, 1)],
+  })
+
   expect tab.texts(css("article h2, .price")) == ["Oakum Tinker 14", "$1,419"]
 
   said = "You'd turn down settings that dedicated graphics could handle. It falls short for"

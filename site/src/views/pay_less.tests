@@ -1,6 +1,7 @@
-import test_tabs { BrowserTab, css, open_blank_tab, open_tab }
+import test_tabs { BrowserTab, css, open_tab }
 import ../rules/answers { Answers }
 import ../rules/habits { Habit }
+import ../saves { Save, open_saved, save_elsewhere, student }
 import ../visits {
   agree, answer, answers_changed, go_to, move_budget, no_longer_suits, open_with, shop_as,
 }
@@ -191,61 +192,46 @@ test "Undo brings back a bargain, even after trying one of an example's" {
   expect agreement(tab) == carrying_more
 }
 
-fn saved_student(budget: Int, compromise: Str = `"agreed":[]`) -> Text {
-  habits = `["tabs","office","calls","some_photos","commute","full_day"]`
-  "\{\"answers\":\{\"habits\":{habits},\"budget\":{budget}},{compromise}}"
-}
-
 test "an offer is a bargain only if its card was, even in a tab that missed a change of budget" {
   tab = shop_as("A student")
-  tab.store(:local, "search", saved_student(700), is_heard: false)
+  save_elsewhere(tab, Save { ..student, budget: 700 }, is_heard: false)
   agree(tab, "Carry 3.6 lb")
   expect agreement(tab) == carrying_more
   tab.click("Choose differently")
-  tab.store(:local, "search", saved_student(1200), is_heard: false)
+  save_elsewhere(tab, student, is_heard: false)
   agree(tab, "Carry 3.6 lb")
   expect offered(tab) == student_bargains and tab.is_visible(no_longer_suits)
 }
 
-fn saved_bargain(feature: Str, concessions: [(Str, Int, Int)]) -> Text {
-  entries = concessions.map(it => "[\"{it.0}\",\{\"wished\":{it.1},\"accepted\":{it.2}}]")
-  "\"agreed\":[{entries.join(",")}],\"bargain_on\":\"{feature}\""
-}
-
 test "a saved compromise is a bargain only if it's marked as one" {
-  tab = open_tab("/?step=results")
-  marked = saved_student(1200, compromise: saved_bargain("weight", [("weight", 35, 36)]))
-  tab.store(:local, "search", marked)
+  marked = Save { ..student, agreed: [("weight", 35, 36)], bargain_on: "weight" }
+  tab = open_saved(:other_tab, marked)
   expect agreement(tab) == carrying_more and not tab.is_visible(no_longer_suits)
-  tab.store(:local, "search", marked.replace(`,"bargain_on":"weight"`, ""))
+  save_elsewhere(tab, Save { ..marked, bargain_on: none })
   expect offered(tab) == student_bargains and tab.is_visible(no_longer_suits)
 }
 
 test "a saved bargain that's malformed is set aside, and the answers are kept" {
-  compromise = each(
-    saved_bargain("battery", [("battery", 11, 9), ("memory", 10, 8)]),
-    saved_bargain("battery", [("weight", 35, 36)]),
-    saved_bargain("weight", [("weight", 35, Int.max_value())]),
-    saved_bargain("weight", [("weight", Int.max_value(), 36)]),
-    saved_bargain("battery", [("battery", 11, Int.min_value())]),
+  save = each(
+    Save { ..student, bargain_on: "battery", agreed: [("battery", 11, 9), ("memory", 10, 8)] },
+    Save { ..student, bargain_on: "battery", agreed: [("weight", 35, 36)] },
+    Save { ..student, bargain_on: "weight", agreed: [("weight", 35, Int.max_value())] },
+    Save { ..student, bargain_on: "weight", agreed: [("weight", Int.max_value(), 36)] },
+    Save { ..student, bargain_on: "battery", agreed: [("battery", 11, Int.min_value())] },
   )
 
-  tab = open_blank_tab()
-  tab.store(:local, "search", saved_student(1200, compromise: compromise))
-  tab.visit("/?step=results")
+  tab = open_saved(:last_visit, save)
   expect offered(tab) == student_bargains and tab.is_visible(no_longer_suits)
 }
 
 // Each of these would save money, at the gentlest figure for its price.
 test "a saved bargain is set aside if its wish may not give, or not that far" {
-  (habits, concession) = each(
-    (`["small_games"]`, ("processor", 2, 1)),
-    (`["long_haul"]`, ("battery", 15, 10)),
-    (`["coding","flights"]`, ("memory", 10, 8)),
+  save = each(
+    Save { habits: ["small_games"], bargain_on: "processor", agreed: [("processor", 2, 1)] },
+    Save { habits: ["long_haul"], bargain_on: "battery", agreed: [("battery", 15, 10)] },
+    Save { habits: ["coding", "flights"], bargain_on: "memory", agreed: [("memory", 10, 8)] },
   )
 
-  tab = open_tab("/?step=results")
-  compromise = saved_bargain(concession.0, [concession])
-  tab.store(:local, "search", "\{\"answers\":\{\"habits\":{habits}},{compromise}}")
+  tab = open_saved(:other_tab, save)
   expect agreement(tab).is_empty() and tab.is_visible(no_longer_suits)
 }
