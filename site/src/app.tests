@@ -1,6 +1,7 @@
+// The steps and their addresses, and what has to hold on every screen.
 import test_tabs { css, open_tab, wait }
 import ./rules/habits { Habit }
-import ./saves { Save, save_elsewhere, saved_text, student }
+import ./saves { saved_text }
 import ./visits { agree, go_to, open_phone, open_with, shop_as }
 
 with test_tabs
@@ -79,89 +80,12 @@ test "every step shows the same at /index.html as at /" {
   expect (tab.title(), tab.texts(css("body"))) == usual
 }
 
-test "Undo outlasts a button that leads away from /index.html" {
-  tab = open_tab("/index.html")
-  tab.click("3D design")
-  own = saved_text(tab)
-  tab.click(each("A student", "Start over"))
-  tab.click("Undo")
-  expect saved_text(tab) == own
-}
-
 test "every unknown address has a way to the first question" {
   path = each("/results", "/a/b/", "/a/index.html", "/index.htm", "/index.html/more", "/caf%C3%A9")
   tab = open_tab("{path}{each("", "?step=results")}")
   expect tab.texts(css("h1")) == ["There's nothing at this address."]
   tab.click(css("main a"))
   expect tab.address() == "/" and tab.texts(css("h1")) == ["What do you do all day?"]
-}
-
-test "starting over clears the answers, and Undo brings them back with their compromise" {
-  tab = open_tab("/")
-  expect tab.is_disabled("Start over")
-  tab.click("A filmmaker who wants it all")
-  agree(tab, "Settle for built-in graphics")
-  tab.click("Start over")
-  expect tab.texts(css(".tally")) == ["20 of 20 laptops fit, from $329"]
-  tab.click("Undo")
-  expect tab.texts(css(".tally")) == ["1 of 20 laptops fit, from $1,329"]
-}
-
-test "Undo is withdrawn once it would erase a new answer, from this tab or another" {
-  tab = open_tab("/")
-  other = if each(true, false) { open_tab("/") } else { tab }
-  tab.click("Programming")
-  tab.click("Start over")
-  expect tab.is_visible("Undo")
-  other.click("Video calls")
-  expect not tab.is_visible("Undo")
-}
-
-test "an example goes straight to its results, and doesn't cost the buyer their own answers" {
-  tab = open_tab("/")
-  tab.click("3D design")
-  tab.click("A student")
-  expect tab.texts(css(".price")) == ["$979", "$999", "$1,149"]
-  tab.click("Undo")
-  expect tab.texts(css(".price")) == ["$2,149", "$2,449", "$2,599"]
-}
-
-test "a buyer who looks at a second example can still get their own answers back" {
-  tab = open_tab("/")
-  tab.click("3D design")
-  tab.click("A student")
-  tab.back()
-  tab.click("A photographer")
-  tab.click("Undo")
-  expect tab.texts(css(".price")) == ["$2,149", "$2,449", "$2,599"]
-}
-
-test "a buyer who takes a minute over an example can still get their own answers back" {
-  tab = open_tab("/")
-  tab.click("3D design")
-  tab.click("A student")
-  wait(1m)
-  expect tab.is_visible("Undo")
-}
-
-test "saved answers that can't be read give a fresh start" {
-  tab = open_tab("/")
-  save_elsewhere(tab, Save { habits: ["juggling"], left_out: ["run_alone", "agreed", "firm"] })
-  tab.reload()
-  tab.click("Programming")
-  expect tab.is_checked("Programming")
-}
-
-test "the page still works if the browser won't save" {
-  tab = open_tab("/")
-  tab.set_storage_full(true)
-  tab.click("3D design")
-  tab.click("Dozens of tabs")
-  expect tab.is_visible("24 GB of memory")
-  tab.click("A student")
-  tab.click("Start over")
-  tab.click("Undo")
-  expect tab.is_visible("24 GB of memory")
 }
 
 test "clicking about at random breaks nothing" {

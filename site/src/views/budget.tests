@@ -2,7 +2,7 @@ import test_tabs { BrowserTab, css }
 import ../rules/answers { Answers }
 import ../rules/builds { all_builds }
 import ../rules/catalog { catalog }
-import ../saves { saved_text, student }
+import ../saves { saved_text }
 import ../visits { agree, go_to, open_phone, open_with, slider }
 
 expect catalog.flat_map(all_builds).all(it => it.price() < slider_end)

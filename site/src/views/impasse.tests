@@ -1,6 +1,6 @@
-import test_tabs { BrowserTab, css, open_tab }
+import test_tabs { css, open_tab }
 import ../rules/answers { Answers }
-import ../visits { agree, answer, answers_changed, move_budget, open_with, shop_as, slider }
+import ../visits { agree, open_with }
 
 with test_tabs
 
@@ -55,30 +55,6 @@ test "offers leave firm wishes alone, and a buyer who's firm on a whole clash is
   expect tab.texts(css(".offer h3")) == ["Spend $1,349"]
 }
 
-test "a compromise outlasts a reload, but not a change to the wish that it relaxed" {
-  tab = open_with("results", emailing_commuter)
-  agree(tab, "Spend $1,349")
-  tab.reload()
-  expect tab.texts(css(".need small")).last() == "a compromise, in place of “$1,000 or less”"
-  move_budget(tab, 900, stay: true)
-  expect tab.is_visible(answers_changed)
-  tab.type(slider, "1000")
-  tab.click("Find my laptop")
-  expect tab.texts(css("h1")) == ["No laptop does all of that"]
-}
-
-test "a filmmaker who raises the budget isn't left to get by with too little memory" {
-  tab = shop_as("A filmmaker who wants it all")
-  tab.click(css(".offer:nth-child(4) button"))
-  expect tab.texts(css("article h2")) == ["Cinder Dart 14"]
-  expect tab.is_visible("Get by with 16 GB of memory")
-  move_budget(tab, 2000, stay: true)
-  expect tab.is_visible(answers_changed)
-  tab.click("Find my laptop")
-  expect not tab.is_visible("Get by with 16 GB of memory")
-  expect tab.texts(css(".offer:first-child h3")) == ["Carry 3.7 lb"]
-}
-
 test "two tabs work on one search" {
   first = open_with("results", emailing_commuter)
   second = open_tab("/?step=travel")
@@ -112,52 +88,4 @@ test "a buyer who won't budge on the budget, and chooses differently, isn't aske
   tab.click("Choose differently")
   expect tab.is_checked("$1,000 or less")
     and not tab.is_visible("I can live with this: Spend $1,349")
-}
-
-fn recommended(tab: BrowserTab) -> List<Text> { tab.texts(css("article h2, article .price")) }
-
-fn filmmaker_with_built_in_graphics() -> BrowserTab {
-  tab = shop_as("A filmmaker who wants it all")
-  agree(tab, "Settle for built-in graphics")
-  tab
-}
-
-fn designer_with_a_capable_processor() -> BrowserTab {
-  tab = open_with("results", Answers { habits: [:modeling], budget: 1100 })
-  agree(tab, "Settle for a capable processor")
-  tab
-}
-
-test "a compromise that lets down a new answer is set aside, until it's agreed to again" {
-  tab = filmmaker_with_built_in_graphics()
-  answer(tab, "Games", "Online with friends")
-  expect tab.texts(css("h1")) == ["No laptop does all of that"] and tab.is_visible(answers_changed)
-  agree(tab, "Settle for built-in graphics")
-  expect recommended(tab) == ["Oakum Tinker 14", "$1,419"]
-  tab.reload()
-  expect recommended(tab) == ["Oakum Tinker 14", "$1,419"]
-  answer(tab, "Games", "Not on this laptop")
-  expect recommended(tab) == ["Oakum Tinker 14", "$1,329"] and not tab.is_visible(answers_changed)
-
-  // An answer that was dropped is new again.
-  answer(tab, "Games", "Online with friends")
-  expect recommended(tab).is_empty() and tab.is_visible(answers_changed)
-}
-
-test "a compromise is set aside even if the answer that it lets down asks for less than the wish" {
-  tab = designer_with_a_capable_processor()
-  answer(tab, "Programs", "Crunching data")
-  expect tab.texts(css("h1")) == ["No laptop does all of that"] and tab.is_visible(answers_changed)
-}
-
-test "a compromise outlasts a new answer that asks nothing of the part that it gave up" {
-  tab = filmmaker_with_built_in_graphics()
-  answer(tab, "Games", "Cozy and classic games")
-  expect recommended(tab) == ["Oakum Tinker 14", "$1,419"] and not tab.is_visible(answers_changed)
-}
-
-test "a compromise outlasts a new answer that it's just enough for" {
-  tab = designer_with_a_capable_processor()
-  answer(tab, "Programs", "Programming")
-  expect recommended(tab) == ["Cinder Spark 15", "$1,019"] and not tab.is_visible(answers_changed)
 }

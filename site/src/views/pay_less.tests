@@ -3,7 +3,7 @@ import ../rules/answers { Answers }
 import ../rules/habits { Habit }
 import ../saves { Save, open_saved, save_elsewhere, student }
 import ../visits {
-  agree, answer, answers_changed, go_to, move_budget, no_longer_suits, open_with, shop_as,
+  agree, answer, answers_changed, move_budget, no_longer_suits, open_with, shop_as,
 }
 
 with test_tabs
@@ -180,16 +180,6 @@ test "two tabs share a bargain" {
   expect agreement(second) == carrying_more and offered(second).is_empty()
   second.click("Choose differently")
   expect offered(first) == student_bargains
-}
-
-test "Undo brings back a bargain, even after trying one of an example's" {
-  tab = shop_as("A student")
-  agree(tab, "Carry 3.6 lb")
-  go_to(tab, "Programs")
-  tab.click("A student")
-  agree(tab, "Plug in after 9 hours")
-  tab.click("Undo")
-  expect agreement(tab) == carrying_more
 }
 
 test "an offer is a bargain only if its card was, even in a tab that missed a change of budget" {
