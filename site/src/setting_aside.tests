@@ -2,11 +2,11 @@
 // bargain's rules are tested in views/pay_less.tests, and a saved compromise's in state.tests.
 import test_tabs { BrowserTab, css }
 import ./rules/answers { Answers }
-import ./visits { agree, answer, answers_changed, move_budget, open_with, shop_as, slider }
+import ./visits {
+  agree, answer, answers_changed, move_budget, open_with, recommended, shop_as, slider,
+}
 
 with test_tabs
-
-fn recommended(tab: BrowserTab) -> List<Text> { tab.texts(css("article h2, article .price")) }
 
 fn filmmaker_with_built_in_graphics() -> BrowserTab {
   tab = shop_as("A filmmaker who wants it all")

@@ -1,6 +1,6 @@
-// What the page tests share: the ways to arrive and to get about, and the page's two notices.
+// What the page tests share: ways to arrive, to get about and to read the page.
 import json
-import test_tabs { BrowserTab, open_blank_tab, open_tab, role }
+import test_tabs { BrowserTab, css, open_blank_tab, open_tab, role }
 import ./rules/answers { Answers }
 import ./rules/search { Search }
 
@@ -51,3 +51,12 @@ pub fn move_budget(tab: BrowserTab, dollars: Int, stay: Bool = false) {
 
 // Presses the button of the offer or the bargain that has these terms.
 pub fn agree(tab: BrowserTab, terms: Str) { tab.click("I can live with this: {terms}") }
+
+// Returns each recommended laptop's name, and then its price.
+pub fn recommended(tab: BrowserTab) -> List<Text> { tab.texts(css("article h2, article .price")) }
+
+// Returns what the catalog says of this laptop.
+pub fn verdict_on(tab: BrowserTab, name: Str) -> Text {
+  cells = tab.texts(css("td strong, .verdict"))
+  cells[(cells.find(name) else panic("there's no such laptop")) + 1]
+}

@@ -1,7 +1,7 @@
 import test_tabs { css }
 import ../rules/answers { Answers }
 import ../rules/habits { Habit }
-import ../visits { agree, open_with }
+import ../visits { agree, open_with, verdict_on }
 
 with test_tabs
 
@@ -42,8 +42,7 @@ fn verdict_for_student(name: Str, budget: u16) -> Text {
     budget,
   })
 
-  cells = tab.texts(css("td strong, .verdict"))
-  cells[(cells.find(name) else panic("there's no such laptop")) + 1]
+  verdict_on(tab, name)
 }
 
 test "a miss gives its figure only if the laptop is within the limit as it comes" {

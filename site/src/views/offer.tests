@@ -5,7 +5,7 @@ import ../rules/habits { Habit }
 import ../rules/search { Search }
 import ../rules/wishes { needs_from }
 import ../saves { Save, open_saved }
-import ../visits { agree, answer, go_to, open_with }
+import ../visits { agree, answer, go_to, open_with, recommended }
 import ../wording { listed }
 
 with test_tabs
@@ -83,7 +83,7 @@ test "a search that was saved earlier keeps its compromise, which names today's 
     agreed: [("graphics", 2, 1)],
   })
 
-  expect tab.texts(css("article h2, .price")) == ["Oakum Tinker 14", "$1,419"]
+  expect recommended(tab) == ["Oakum Tinker 14", "$1,419"]
 
   said = "You'd turn down settings that dedicated graphics could handle. It falls short for"
   expect tab.texts(css(".agreement .terms p")) == ["{said} video editing and online games."]
@@ -144,7 +144,7 @@ test "a memory compromise that lets down only a game says when the programs outg
   expect tab.texts(css(".agreement .terms p")) == [for_games]
   answer(tab, "Programs", "Video calls")
   answer(tab, "Programs", "Docs and spreadsheets")
-  expect tab.texts(css("article h2, .price")) == ["Cinder Spark 15", "$849"]
+  expect recommended(tab) == ["Cinder Spark 15", "$849"]
   expect tab.texts(css(".agreement .terms p")) == [for_both]
 
   is_agreed = each(true, false)

@@ -3,7 +3,7 @@ import ../rules/answers { Answers }
 import ../rules/habits { Habit }
 import ../saves { Save, open_saved, save_elsewhere, student }
 import ../visits {
-  agree, answer, answers_changed, move_budget, no_longer_suits, open_with, shop_as,
+  agree, answer, answers_changed, move_budget, no_longer_suits, open_with, recommended, shop_as,
 }
 
 with test_tabs
@@ -77,7 +77,7 @@ test "an agreed bargain is priced and marked as any compromise is, and says what
   tab = shop_as("A student")
   agree(tab, "Carry 3.6 lb")
   if each(false, true) { tab.reload() }
-  expect tab.texts(css("article h2, .price"))
+  expect recommended(tab)
     == ["Penny Campus 14", "$679", "Aloft Wren 13", "$999", "Aloft Tern 14", "$1,149"]
   expect tab.texts(css("article:first-child .entry"))
     == ["Base model $549", "16 GB of memory +$80", "12 hours of battery +$50", "Total $679"]
