@@ -40,7 +40,7 @@ test "an offer in a tab that missed a change of answers isn't applied to the new
   expect saved_text(tab) == richer.text()
 }
 
-test "an offer isn't stretched over an answer that its tab missed, though the wish is the same" {
+test "an offer can't let down an answer that its tab missed, though the wish is the same" {
   tab = open_saved(:last_visit, Save { habits: ["modeling"], budget: 1100 })
   theirs = Save { habits: ["modeling", "data"], budget: 1100 }
   save_elsewhere(tab, theirs, is_heard: false)
