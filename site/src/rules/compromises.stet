@@ -4,9 +4,9 @@ import ./answers { Answers, has_no_repeats }
 import ./builds { Build, anything_fits, on_sale, tailor }
 import ./completeness { tailoring_is_best }
 import ./features { Feature, Needs, including, is_no_stricter }
-import ./habits { Habit, system_share }
+import ./habits { Habit }
 import ./laptops { Laptop }
-import ./wishes { added_up, is_enough, room_for }
+import ./wishes { is_enough, needed_alone, needed_together, room_for }
 
 part proofs/compromises
 
@@ -19,8 +19,7 @@ pub fn Concession.loosens(self, feature: Feature) -> Bool { not feature.is_met(@
 
 // The habit, by itself, needs more than the figure that's accepted (or less, for weight).
 pub fn Concession.lets_down(self, feature: Feature, habit: Habit) -> Bool {
-  demand = Int(habit.demand(feature))
-  demand > 0 and not feature.is_met(@accepted, demand + system_share(feature))
+  habit.demand(feature) > 0 and not feature.is_met(@accepted, needed_alone(habit, feature))
 }
 
 // Returns them in the order of the questions.
@@ -46,7 +45,7 @@ pub fn Concession.crowding(self, answers: Answers) -> Int? {
       or any program in programs { @answers_let_down(:memory, answers).has(program) })
 
   open = answers.open_together()
-  total = added_up(open, :memory).limit
+  total = needed_together(open, :memory)
   if total <= @accepted or open.any(it => @lets_down(:memory, it)) { none } else { total }
 }
 

@@ -21,6 +21,8 @@ pub fn needs_from(answers: Answers) -> Needs {
   needs
 }
 
+// A wish is the most that any answer needs by itself, or what the answers that share the feature
+// need together, if that's more. Its reasons are all the answers that need that much, either way.
 pub fn wish_for(answers: Answers, feature: Feature) -> Wish? {
   // No need is made up: apart from the budget, each comes from answers that were really given.
   claim if feature != :price and result is some(wish) {
@@ -45,7 +47,7 @@ pub fn wish_for(answers: Answers, feature: Feature) -> Wish? {
   }
 
   // No need is padded: each of its reasons accounts for all of it, by itself or as part of a sum.
-  // And every answer that does so is a reason.
+  // And every answer that does so is a reason, so a tie leaves nobody out.
   claim if feature != :price and result is some(wish) {
     every habit: Habit {
       wish.reasons.has(habit)
@@ -56,48 +58,68 @@ pub fn wish_for(answers: Answers, feature: Feature) -> Wish? {
     }
   }
 
-  // An answer that by itself needs all that's wished for is always named for it.
-  claim every habit in answers.habits {
-    if feature != :price and result is some(wish) and needs_just(wish.limit, habit, feature) {
-      wish.reasons.has(habit)
-    }
-  }
-
   claim if result is some(wish) { has_no_repeats(wish.reasons) }
   claim if feature == :price { result?.limit == answers.budget.map(it => Int(it)) }
 
   if feature == :price { return Wish { limit: try answers.budget, reasons: [] } }
   asking = answers.chosen().filter(it => it.demand(feature) > 0)
-  alone = try most_demanding(asking, feature)
-  prove alone.limit > system_share(feature)  // So an empty sum never wins below.
-  sharing = match feature {
-    :storage => answers.chosen()
-    :memory => answers.open_together()
-    else => return alone
+  sharing = sharing_of(feature, answers)
+  together = needed_together(sharing, feature)
+  limit = max(try strictest_alone(asking, feature), together)
+  reasons = asking.filter(habit => {
+    needed_alone(habit, feature) == limit or (sharing.has(habit) and together == limit)
+  })
+
+  prove every habit in asking {
+    if needed_alone(habit, feature) == limit { reasons.has(habit) }
   }
 
-  together = added_up(sharing, feature)
-  if together.limit > alone.limit { return together }
-  if together.limit < alone.limit { return alone }
+  prove every habit in sharing {
+    if habit.demand(feature) > 0 and together == limit { reasons.has(habit) }
+  }
 
-  // In a tie, both sides set the need.
-  reasons = merged(together.reasons, alone.reasons)
-  prove reasons.has(alone.reasons[0])
-  Wish { limit: alone.limit, reasons }
+  prove not reasons.is_empty()
+  prove has_no_repeats(asking)
+  Wish { limit, reasons }
 }
 
-// Returns the habits that are in either list, in the order of the questions.
-fn merged(first: [Habit], second: [Habit]) -> List<Habit> {
-  claim every habit: Habit { result.has(habit) == (first.has(habit) or second.has(habit)) }
-  claim has_no_repeats(result)
+// Returns the answers whose demands on this feature add up.
+fn sharing_of(feature: Feature, answers: Answers) -> List<Habit> {
+  match feature {
+    :storage => answers.chosen()
+    :memory => answers.open_together()
+    else => []
+  }
+}
 
-  Habit.all.filter(it => first.has(it) or second.has(it))
+fn strictest_alone(habits: [Habit], feature: Feature) -> Int? {
+  claim (result is none) == habits.is_empty()
+  claim if result is some(amount) {
+    habits.any(it => needed_alone(it, feature) == amount)
+      and habits.all(it => is_enough(amount, it, feature))
+  }
+
+  amounts = habits.map(it => needed_alone(it, feature))
+  if feature.is_less_better { amounts.min() } else { amounts.max() }
+}
+
+// This and the next both count what the system takes.
+pub fn needed_alone(habit: Habit, feature: Feature) -> Int {
+  Int(habit.demand(feature)) + system_share(feature)
+}
+
+pub fn needed_together(habits: [Habit], feature: Feature) -> Int {
+  claim result == room_for(habits, feature)
+  claim result == system_share(feature) or habits.any(it => it.demand(feature) > 0)
+
+  habits.sum(it => Int(it.demand(feature))) + system_share(feature)
 }
 
 pub spec fn is_enough(amount: Int, habit: Habit, feature: Feature) -> Bool {
   feature.is_met(amount, Int(habit.demand(feature)) + system_share(feature))
 }
 
+// The habit, by itself, takes just this much.
 spec fn needs_just(amount: Int, habit: Habit, feature: Feature) -> Bool {
   habit.demand(feature) > 0 and amount == Int(habit.demand(feature)) + system_share(feature)
 }
@@ -109,51 +131,4 @@ spec fn helps_fill(amount: Int, habit: Habit, sharing: [Habit], feature: Feature
 
 pub spec fn room_for(habits: [Habit], feature: Feature) -> Int {
   system_share(feature) + habits.sum(it => Int(it.demand(feature)))
-}
-
-// The reasons are the habits that would each need exactly this much by themselves.
-spec fn is_set_by_each(wish: Wish, habits: [Habit], feature: Feature) -> Bool {
-  every habit: Habit {
-    wish.reasons.has(habit) == (habits.has(habit) and needs_just(wish.limit, habit, feature))
-  }
-}
-
-// The limit is just what the habits take together, and each that takes any of it is a reason.
-spec fn is_the_sum(wish: Wish, habits: [Habit], feature: Feature) -> Bool {
-  wish.limit == room_for(habits, feature) and every habit: Habit {
-    wish.reasons.has(habit) == (habits.has(habit) and habit.demand(feature) > 0)
-  }
-}
-
-fn most_demanding(habits: [Habit], feature: Feature) -> Wish? {
-  claim (result is none) == habits.is_empty()
-  claim if result is some(wish) and has_no_repeats(habits) { has_no_repeats(wish.reasons) }
-  claim if result is some(wish) {
-    not wish.reasons.is_empty()
-      and wish.reasons.all(it => habits.has(it))
-      and habits.all(it => is_enough(wish.limit, it, feature))
-  }
-
-  claim if result is some(wish) and habits.all(it => it.demand(feature) > 0) {
-    is_set_by_each(wish, habits, feature)
-  }
-
-  amounts = habits.map(it => it.demand(feature))
-  strictest = try if feature.is_less_better { amounts.min() } else { amounts.max() }
-  Wish {
-    limit: Int(strictest) + system_share(feature),
-    reasons: habits.filter(it => it.demand(feature) == strictest),
-  }
-}
-
-pub fn added_up(habits: [Habit], feature: Feature) -> Wish {
-  claim every habit in result.reasons { habits.has(habit) and habit.demand(feature) > 0 }
-  claim if result.reasons.is_empty() { result.limit == system_share(feature) }
-  claim is_the_sum(result, habits, feature)
-  claim if has_no_repeats(habits) { has_no_repeats(result.reasons) }
-
-  Wish {
-    limit: habits.sum(it => Int(it.demand(feature))) + system_share(feature),
-    reasons: habits.filter(it => it.demand(feature) > 0),
-  }
 }

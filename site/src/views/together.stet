@@ -1,6 +1,6 @@
 // Asks which programs are open at once, and shows them filling up the memory.
 import ../rules/habits { Habit, system_share }
-import ../rules/wishes { added_up }
+import ../rules/wishes { needed_together }
 import ../state
 import ../wording { because }
 import ./question { Heading }
@@ -36,7 +36,7 @@ pub view Together() {
 }
 
 view Desktop(programs: List<Habit>) {
-  live total = added_up(programs, :memory).limit
+  live total = needed_together(programs, :memory)
 
   <figure>
     <div class="desktop">
