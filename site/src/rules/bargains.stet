@@ -66,8 +66,8 @@ fn is_small(feature: Feature, given: Concession, answers: Answers) -> Bool {
 pub spec fn is_sound(bargain: Bargain, laptops: [Laptop], wishes: Needs, answers: Answers) -> Bool {
   wishes.get(bargain.feature) == bargain.given.wished
     and is_within_limits(bargain.feature, bargain.given, answers)
-    and has_lowest_price(bargain, laptops, wishes)
-    and is_lowest_at_any_budget(bargain.usual_price, laptops, wishes)
+    and is_lowest_price(bargain.price, laptops, it => bargain.lets_in(it, wishes))
+    and is_lowest_price(bargain.usual_price, laptops, it => meets_all_but(it, wishes, :price))
     and bargain.price < bargain.usual_price
     and every build: Build {
       if laptops.has(build.laptop)
@@ -78,34 +78,12 @@ pub spec fn is_sound(bargain: Bargain, laptops: [Laptop], wishes: Needs, answers
     }
 }
 
-pub spec fn has_lowest_price(bargain: Bargain, laptops: [Laptop], wishes: Needs) -> Bool {
-  (any build: Build {
-    laptops.has(build.laptop) and bargain.lets_in(build, wishes) and build.price() == bargain.price
-  })
-    and every build: Build {
-      if laptops.has(build.laptop) and bargain.lets_in(build, wishes) {
-        build.price() >= bargain.price
-      }
-    }
-}
-
-pub spec fn is_lowest_at_any_budget(price: Int, laptops: [Laptop], wishes: Needs) -> Bool {
-  (any build: Build {
-    laptops.has(build.laptop) and meets_all_but(build, wishes, :price) and build.price() == price
-  })
-    and every build: Build {
-      if laptops.has(build.laptop) and meets_all_but(build, wishes, :price) {
-        build.price() >= price
-      }
-    }
-}
-
 pub spec fn Bargain.lets_in(self, build: Build, wishes: Needs) -> Bool {
   meets_all_but(build, wishes, @feature)
     and @feature.is_met(build.amount(@feature), @given.accepted)
 }
 
-spec fn meets_all_but(build: Build, wishes: Needs, spared: Feature) -> Bool {
+pub spec fn meets_all_but(build: Build, wishes: Needs, spared: Feature) -> Bool {
   every feature, limit in wishes {
     feature == spared or feature.is_met(build.amount(feature), limit)
   }
@@ -191,7 +169,7 @@ pub spec fn is_worth_offering(
   opaque
 
   is_sound(bargain, laptops, wishes, answers)
-    and is_lowest_price(bargain.usual_price, laptops, wishes)
+    and is_lowest_price(bargain.usual_price, laptops, it => it.meets(wishes))
     and bargain.usual_price - bargain.price >= 100
 }
 
@@ -234,7 +212,7 @@ fn best_bargain(
   _laptops: [Laptop],
 ) -> Bargain? {
   proved require are_all_on_sale(builds, _laptops)
-    and is_lowest_price(usual_price, _laptops, wishes)
+    and is_lowest_price(usual_price, _laptops, it => it.meets(wishes))
   claim if result is some(bargain) {
     bargain.feature == feature
       and is_worth_offering(bargain, _laptops, wishes, answers)

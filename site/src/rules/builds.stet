@@ -119,19 +119,21 @@ pub fn anything_fits(laptops: [Laptop], needs: Needs) -> Bool {
   laptops.any(it => tailor(it, needs).meets(needs))
 }
 
-// Some way of ordering a laptop meets the needs at this price, and none does for less.
-pub spec fn is_lowest_price(price: Int, laptops: [Laptop], needs: Needs) -> Bool {
+// Some way of ordering a laptop `fits` at this price, and none does for less. It takes a test and
+// not a set of needs, so that a claim can leave out or loosen a need without building a Map, which
+// the prover can't tell would return.
+pub spec fn is_lowest_price(price: Int, laptops: [Laptop], fits: fn(Build) -> Bool) -> Bool {
   (any build: Build {
-    laptops.has(build.laptop) and build.meets(needs) and build.price() == price
+    laptops.has(build.laptop) and fits(build) and build.price() == price
   })
     and every build: Build {
-      if laptops.has(build.laptop) and build.meets(needs) { build.price() >= price }
+      if laptops.has(build.laptop) and fits(build) { build.price() >= price }
     }
 }
 
 pub fn lowest_price(laptops: [Laptop], needs: Needs) -> Int? {
   claim (result is none) == not can_be_met(laptops, needs)
-  claim if result is some(price) { is_lowest_price(price, laptops, needs) }
+  claim if result is some(price) { is_lowest_price(price, laptops, it => it.meets(needs)) }
 
   matches(laptops, needs).map(it => it.price()).min()
 }

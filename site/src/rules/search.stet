@@ -3,8 +3,7 @@
 import json { Json }
 import ./answers { Answers }
 import ./bargains {
-  Bargain, appraise, find_bargains, has_lowest_price, is_lowest_at_any_budget, is_sound,
-  is_worth_offering, would_save,
+  Bargain, appraise, find_bargains, is_sound, is_worth_offering, meets_all_but, would_save,
 }
 import ./builds { Build, anything_fits, is_lowest_price, is_needed }
 import ./clashes { find_clashes }

@@ -63,11 +63,6 @@ proof fn no_near_miss_is_lost(
   }
 }
 
-proof fn budget_hides_nothing_cheaper(price: Int, laptops: [Laptop], wishes: Needs) {
-  require is_lowest_price(price, laptops, wishes)
-  claim is_lowest_at_any_budget(price, laptops, wishes)
-}
-
 proof fn unbeaten_is_sound(
   bargain: Bargain,
   best: Build,
@@ -75,7 +70,7 @@ proof fn unbeaten_is_sound(
   wishes: Needs,
   answers: Answers,
 ) {
-  require is_lowest_price(bargain.usual_price, laptops, wishes)
+  require is_lowest_price(bargain.usual_price, laptops, it => it.meets(wishes))
     and bargain.price < bargain.usual_price
   require laptops.has(best.laptop) and settles_for(bargain, best, wishes, answers)
   require every build: Build {
@@ -83,8 +78,6 @@ proof fn unbeaten_is_sound(
   }
 
   claim is_sound(bargain, laptops, wishes, answers)
-
-  budget_hides_nothing_cheaper(bargain.usual_price, laptops, wishes)
 
   prove every build: Build {
     if laptops.has(build.laptop)

@@ -1,5 +1,4 @@
-// Two rules that span several of a search's methods, and the lemmas that tie a bargain's prices to
-// the needs that laptops are picked by.
+// Two rules that span several of a search's methods, and the lemmas that they need.
 part of search
 
 // If the programs that are open together don't fit in a recommended laptop, the buyer has agreed to
@@ -26,36 +25,36 @@ pub proof fn saving_is_true(search: Search, bargain: Bargain, agreeing: Search, 
   require agreeing == Search { ..search, agreed: bargain.compromise(), bargain_on: bargain.feature }
   claim if search.recommendations(laptops) returns shown {
     shown.first()?.price == bargain.usual_price
+  } by {
+    prove is_lowest_price(bargain.usual_price, laptops, it => it.meets(search.wishes()))
+    needs_follow_wishes(search.wishes(), search.agreed)
   }
 
-  claim if agreeing.recommendations(laptops) returns shown { shown.first()?.price == bargain.price }
+  claim if agreeing.recommendations(laptops) returns shown {
+    shown.first()?.price == bargain.price
+  } by {
+    prove agreeing.has_struck(bargain, laptops)
+    prove is_lowest_price(bargain.price, laptops, it => bargain.lets_in(it, agreeing.wishes()))
+    needs_follow_bargain(bargain, agreeing.wishes(), agreeing.agreed)
+  }
+
   claim agreeing.has_struck(bargain, laptops)
-
-  nothing_is_relaxed(bargain.usual_price, laptops, search.wishes(), search.agreed)
-  bargain_sets_the_price(bargain, laptops, agreeing.wishes(), agreeing.agreed)
 }
 
-proof fn nothing_is_relaxed(price: Int, laptops: [Laptop], wishes: Needs, agreed: Compromise) {
-  require agreed.is_empty() and is_lowest_price(price, laptops, wishes)
-  claim is_lowest_price(price, laptops, relax(wishes, agreed))
-
-  prove every build: Build { build.meets(relax(wishes, agreed)) == build.meets(wishes) }
+// Laptops are picked by the needs, while a bargain's claims speak of the wishes. These two lemmas
+// say which builds the needs let in, before a bargain is agreed to and after.
+proof fn needs_follow_wishes(wishes: Needs, agreed: Compromise) {
+  require agreed.is_empty()
+  claim every build: Build { build.meets(relax(wishes, agreed)) == build.meets(wishes) }
 }
 
-proof fn bargain_sets_the_price(
-  bargain: Bargain,
-  laptops: [Laptop],
-  wishes: Needs,
-  agreed: Compromise,
-) {
+proof fn needs_follow_bargain(bargain: Bargain, wishes: Needs, agreed: Compromise) {
   require agreed.size == 1 and agreed.get(bargain.feature) == bargain.given
   require wishes.get(bargain.feature) == bargain.given.wished
     and bargain.given.loosens(bargain.feature)
-  require has_lowest_price(bargain, laptops, wishes)
-  claim is_lowest_price(bargain.price, laptops, relax(wishes, agreed))
-
-  prove every feature, _ in agreed { feature == bargain.feature }
-  prove every build: Build {
+  claim every build: Build {
     build.meets(relax(wishes, agreed)) == bargain.lets_in(build, wishes)
   }
+
+  prove every feature, _ in agreed { feature == bargain.feature }
 }

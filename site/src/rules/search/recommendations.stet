@@ -9,7 +9,10 @@ pub fn Search.recommendations(self, laptops: [Laptop]) -> List<Recommendation> {
   claim result.map(it => Pick { build: it.build, merits: it.merits })
     == recommend(laptops, @needs())
   claim result.is_empty() == not anything_fits(laptops, @needs())
-  claim if result.first() is some(first) { is_lowest_price(first.price, laptops, @needs()) }
+  claim if result.first() is some(first) {
+    is_lowest_price(first.price, laptops, it => it.meets(@needs()))
+  }
+
   claim every shown in result {
     laptops.has(shown.build.laptop) and @is_honored_by(shown.build)
   }

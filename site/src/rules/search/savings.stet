@@ -47,10 +47,10 @@ pub fn Search.agreed_bargain(self, laptops: [Laptop]) -> Bargain? {
   // The saving that the buyer is told of is true, whatever has become of their budget.
   claim if result is some(bargain) {
     @recommendations(laptops).first()?.price == bargain.price
-      and is_lowest_at_any_budget(bargain.usual_price, laptops, @wishes())
+      and is_lowest_price(bargain.usual_price, laptops, it => meets_all_but(it, @wishes(), :price))
       and bargain.price < bargain.usual_price
   } by {
-    if result is some(bargain) { bargain_sets_the_price(bargain, laptops, @wishes(), @agreed) }
+    if result is some(bargain) { needs_follow_bargain(bargain, @wishes(), @agreed) }
   }
 
   feature = try @bargain_on
