@@ -6,7 +6,7 @@ import ./rules/answers { Answers }
 import ./rules/bargains { Bargain }
 import ./rules/builds
 import ./rules/catalog { catalog }
-import ./rules/compromises { Compromise }
+import ./rules/concessions { Compromise }
 import ./rules/features { Feature, Needs, without }
 import ./rules/habits { Habit }
 import ./rules/search { Bargains, Recommendation, Search }

@@ -1,8 +1,8 @@
 // When something fits, finds the small concessions that would let the buyer pay less.
 import ./answers { Answers }
-import ./builds { Build, can_be_met, is_lowest_price, lowest_price, on_sale }
+import ./builds { Build, can_be_met, can_do_better, is_lowest_price, lowest_price, on_sale }
 import ./completeness { are_alike }
-import ./compromises { Compromise, Concession, can_do_better }
+import ./concessions { Compromise, Concession }
 import ./features { Feature, Needs, including, without }
 import ./laptops { Laptop }
 import ./wishes { is_enough }

@@ -1,6 +1,6 @@
 // A laptop with some of its upgrades chosen, and how to choose them for a set of needs.
 import ./completeness { are_alike, order_of_upgrades_is_ignored, tailoring_is_best }
-import ./features { Feature, Needs }
+import ./features { Feature, Needs, including }
 import ./laptops { Laptop, Upgrade }
 
 pub type Build { pub readonly laptop: Laptop, pub readonly upgrades: List<Upgrade> }
@@ -117,6 +117,17 @@ pub fn anything_fits(laptops: [Laptop], needs: Needs) -> Bool {
   }
 
   laptops.any(it => tailor(it, needs).meets(needs))
+}
+
+// Some way of ordering a laptop meets the needs, and beats their limit on this feature.
+pub fn can_do_better(laptops: [Laptop], needs: Needs, feature: Feature, limit: Int) -> Bool {
+  proved require needs.get(feature) == limit
+  claim result == any build: Build {
+    laptops.has(build.laptop) and build.meets(needs) and build.amount(feature) != limit
+  }
+
+  stricter = if feature.is_less_better { limit - 1 } else { limit + 1 }
+  anything_fits(laptops, including(copy needs, feature, stricter))
 }
 
 // Some way of ordering a laptop `fits` at this price, and none does for less. It takes a test and

@@ -1,78 +1,14 @@
-// When nothing fits, finds a few specific ways to give a little so that something does.
-import json { Json }
-import ./answers { Answers, has_no_repeats }
-import ./builds { Build, anything_fits, on_sale, tailor }
+// When nothing fits, finds a few specific ways to give a little so that something does, and judges
+// whether one of them is still fair.
+import ./builds { Build, anything_fits, can_do_better, on_sale, tailor }
 import ./completeness { tailoring_is_best }
-import ./features { Feature, Needs, including, is_no_stricter }
-import ./habits { Habit }
+import ./concessions { Compromise, Concession, accepts_as_is, relax, shortfalls }
+import ./features { Feature, Needs }
 import ./laptops { Laptop }
-import ./wishes { is_enough, needed_alone, needed_together, room_for }
 
 part proofs/compromises
 
 const max_offers = 4
-
-pub data Concession { wished: Int, accepted: Int }
-pub Concession is Json
-
-pub fn Concession.loosens(self, feature: Feature) -> Bool { not feature.is_met(@accepted, @wished) }
-
-// The habit, by itself, needs more than the figure that's accepted (or less, for weight).
-pub fn Concession.lets_down(self, feature: Feature, habit: Habit) -> Bool {
-  habit.demand(feature) > 0 and not feature.is_met(@accepted, needed_alone(habit, feature))
-}
-
-// Returns them in the order of the questions.
-pub fn Concession.answers_let_down(self, feature: Feature, answers: Answers) -> List<Habit> {
-  claim has_no_repeats(result)
-  claim every habit: Habit {
-    result.has(habit)
-      == (answers.habits.has(habit)
-        and habit.demand(feature) > 0
-        and not is_enough(@accepted, habit, feature))
-  }
-
-  answers.chosen().filter(it => @lets_down(feature, it))
-}
-
-// For a concession on memory, returns what the programs that are open together take, if each fits
-// by itself but they don't fit together.
-pub fn Concession.crowding(self, answers: Answers) -> Int? {
-  spec programs = answers.open_together()
-  claim if result is some(total) { total == room_for(programs, :memory) }
-  claim (result is none)
-    == (room_for(programs, :memory) <= @accepted
-      or any program in programs { @answers_let_down(:memory, answers).has(program) })
-
-  open = answers.open_together()
-  total = needed_together(open, :memory)
-  if total <= @accepted or open.any(it => @lets_down(:memory, it)) { none } else { total }
-}
-
-pub type Compromise = Map<Feature, Concession>
-
-// A concession is about one particular limit, so it doesn't apply once that limit has changed. Nor
-// does one that would tighten the limit, as a saved one might.
-pub fn relaxed_limit(feature: Feature, limit: Int, compromise: Compromise) -> Int {
-  claim feature.is_met(limit, result)
-
-  given = compromise.get(feature) else return limit
-  if given.wished == limit and given.loosens(feature) { given.accepted } else { limit }
-}
-
-pub fn relax(needs: Needs, compromise: Compromise) -> Needs {
-  claim every feature: Feature {
-    result.get(feature)
-      == needs.get(feature).map(limit => relaxed_limit(feature, limit, compromise))
-  }
-
-  claim is_no_stricter(result, needs)
-
-  var relaxed = Needs()
-  for feature, limit in needs { relaxed[feature] = relaxed_limit(feature, limit, compromise) }
-
-  relaxed
-}
 
 // Each concession loosens one of these very needs, and together they let a laptop in. None gives up
 // more than it has to, since no way of ordering a laptop that's let in does better than it says.
@@ -113,16 +49,6 @@ pub fn suits(compromise: Compromise, laptops: [Laptop], needs: Needs) -> Bool {
       and given.loosens(feature)
       and not can_do_better(laptops, relaxed, feature, given.accepted)
   })
-}
-
-pub fn can_do_better(laptops: [Laptop], needs: Needs, feature: Feature, limit: Int) -> Bool {
-  proved require needs.get(feature) == limit
-  claim result == any build: Build {
-    laptops.has(build.laptop) and build.meets(needs) and build.amount(feature) != limit
-  }
-
-  stricter = if feature.is_less_better { limit - 1 } else { limit + 1 }
-  anything_fits(laptops, including(copy needs, feature, stricter))
 }
 
 // Returns a few compromises that leave the `firm` features alone. It prefers those that touch the
@@ -250,17 +176,6 @@ fn candidates(laptops: [Laptop], needs: Needs, firm: [Feature]) -> List<Compromi
   all.filter(offer => firm.all(it => not offer.has(it)))
 }
 
-// The compromise gives way on just the needs that the build misses, and just as far.
-spec fn accepts_as_is(compromise: Compromise, build: Build, needs: Needs) -> Bool {
-  every feature: Feature {
-    if needs.get(feature) is some(wished) and not feature.is_met(build.amount(feature), wished) {
-      compromise.get(feature) == Concession { wished, accepted: build.amount(feature) }
-    } else {
-      not compromise.has(feature)
-    }
-  }
-}
-
 fn settle_for(build: Build, needs: Needs) -> Compromise {
   claim tailor(build.laptop, relax(needs, result)).meets(relax(needs, result))
   claim accepts_as_is(result, build, needs)
@@ -269,30 +184,6 @@ fn settle_for(build: Build, needs: Needs) -> Compromise {
   relaxed = relax(needs, compromise)
   proof tailoring_is_best(build, relaxed)
   compromise
-}
-
-// Returns what the buyer would have to accept in order to take this build.
-pub fn shortfalls(build: Build, needs: Needs) -> Compromise {
-  claim build.meets(relax(needs, result))
-  claim accepts_as_is(result, build, needs)
-
-  var missed = Compromise()
-  for feature, wished in needs {
-    invariant every done: Feature {
-      if not _rest.has(done)
-          and needs.get(done) is some(limit)
-          and not done.is_met(build.amount(done), limit) {
-        missed.get(done) == Concession { wished: limit, accepted: build.amount(done) }
-      } else {
-        not missed.has(done)
-      }
-    }
-
-    accepted = build.amount(feature)
-    if not feature.is_met(accepted, wished) { missed[feature] = Concession { wished, accepted } }
-  }
-
-  missed
 }
 
 // A rough measure of how much is given up. It only decides which compromises are worth showing.

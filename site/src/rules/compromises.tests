@@ -1,7 +1,5 @@
-import ./answers { Answers }
 import ./catalog { catalog }
 import ./samples { likely_needs, needs_of }
-import ./wishes { needs_from }
 
 fn summary(limits: [(Feature, Int)], firm: [Feature] = []) -> List<Text> {
   offers(catalog, needs_of(limits), firm).map(offer => {
@@ -34,12 +32,6 @@ test "a buyer who wants the most for $900 is offered something that keeps to the
   expect found[0].has(:price) and not found[1].has(:price)
 }
 
-test "a concession doesn't carry over to a different limit" {
-  compromise = Map.of([Feature.price], it => (it, Concession { wished: 500, accepted: 900 }))
-  expect relax(needs_of([(:price, 500)]), compromise).get(:price) == 900
-  expect relax(needs_of([(:price, 400)]), compromise).get(:price) == 400
-}
-
 test "there's an offer whenever the firm needs can be met together" (
   seeds: List<(Feature, u8)>,
   firm: List<Feature>,
@@ -62,15 +54,4 @@ test "no offer asks for more than it has to" (seeds: List<(Feature, u8)>) {
 
 test "an offer asks for no more than it has to, even if the wish dwarfs every laptop" {
   expect summary([(:storage, 1_000_000_000)]) == ["storage 4000"]
-}
-
-test "a concession lets a habit down as soon as it misses what the habit needs by itself" {
-  habit = each(Habit.all)
-  alone = needs_from(Answers { habits: [habit] })
-  for feature in Feature.all {
-    wished = alone.get(feature) else 1
-    short = if feature.is_less_better { wished + 1 } else { wished - 1 }
-    expect not Concession { wished, accepted: wished }.lets_down(feature, habit)
-    expect Concession { wished, accepted: short }.lets_down(feature, habit) == alone.has(feature)
-  }
 }

@@ -7,7 +7,8 @@ import ./bargains {
 }
 import ./builds { Build, anything_fits, is_lowest_price, is_needed }
 import ./clashes { find_clashes }
-import ./compromises { Compromise, is_fair, meets_firm, offers, relax, spares, suits }
+import ./compromises { is_fair, meets_firm, offers, spares, suits }
+import ./concessions { Compromise, crowded_gigabytes, relax }
 import ./features { Feature, Needs }
 import ./habits { Habit }
 import ./laptops { Laptop }

@@ -1,5 +1,5 @@
 import ./catalog { catalog }
-import ./compromises { Concession }
+import ./concessions { Concession }
 import ./habits { Habit }
 
 // A large, light laptop costs $1,349, and this buyer has agreed to pay that.

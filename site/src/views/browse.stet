@@ -3,7 +3,7 @@ import fields
 import extra/data_table
 import ../rules/builds { tailor }
 import ../rules/catalog { catalog }
-import ../rules/compromises { Concession, shortfalls }
+import ../rules/concessions { Concession, shortfalls }
 import ../rules/features { Feature, Needs }
 import ../rules/laptops { Laptop, Specs }
 import ../state

@@ -2,7 +2,7 @@
 import icons { Icon }
 import ../rules/answers { Answers }
 import ../rules/bargains { Bargain }
-import ../rules/compromises { Compromise, Concession }
+import ../rules/concessions { Compromise, Concession, crowded_gigabytes }
 import ../rules/features { Feature }
 import ../state
 import ../wording { because, describe, dollars, measure }
@@ -35,7 +35,7 @@ fn consequence(feature: Feature, given: Concession, answers: Answers) -> Text {
       "That's {gap} short of {wished}, so it will slow down when you're busiest."
     :memory => {
       warning = "That's {gap} short of {wished}. It's too little {because(let_down)}, even with nothing else open."
-      total = given.crowding(answers) else return warning
+      total = crowded_gigabytes(answers, given.accepted) else return warning
       "{warning} Your programs take {measure(feature, total)} together, so it will slow down when you're busiest."
     }
     :storage => "The other {gap} would go on an external drive, or in the cloud."

@@ -10,7 +10,7 @@ pub proof fn crowding_is_found(search: Search, shown: Recommendation, laptops: [
   require not programs.is_empty() and shown.build.amount(:memory) < room_for(programs, :memory)
 
   claim search.agreed.get(:memory) is some(given)
-    and (given.crowding(search.answers) == room_for(programs, :memory)
+    and (crowded_gigabytes(search.answers, given.accepted) == room_for(programs, :memory)
       or any program in programs { given.answers_let_down(:memory, search.answers).has(program) })
 
   prove search.answers.habits.has(programs[0]) and programs[0].demand(:memory) > 0
