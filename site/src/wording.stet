@@ -48,13 +48,10 @@ pub fn listed(items: [Text]) -> Text {
   }
 }
 
-// Only the budget has no habits behind it.
 pub fn because(reasons: [Habit]) -> Text {
-  if reasons.is_empty() {
-    "your budget"
-  } else {
-    "for {listed(reasons.map(it => Text(it.phrase)))}"
-  }
+  require not reasons.is_empty()
+
+  "for {listed(reasons.map(it => Text(it.phrase)))}"
 }
 
 expect describe(:storage, 2000) == "2 TB of storage"

@@ -52,11 +52,16 @@ pub view Need(feature: Feature, limit: Int) {
     <strong>{describe(feature, limit)}</strong>
     if state.wishes.get(feature) is some(wished) and wished != limit {
       <small class="conceded">"a compromise, in place of “{describe(feature, wished)}”"</small>
-      if is_share_left_off(feature) { <small>{because(state.reasons_for(feature))}</small> }
+      if is_share_left_off(feature) { <small>{origin(feature)}</small> }
     } else {
-      <small>{because(state.reasons_for(feature))}</small>
+      <small>{origin(feature)}</small>
     }
   </div>
+}
+
+// Only the budget has no habits behind it.
+fn origin(feature: Feature) -> Text {
+  if feature == :price { "your budget" } else { because(state.reasons_for(feature)) }
 }
 
 // An answer that a receipt leaves off has to be named here, even if its need was relaxed.
