@@ -7,8 +7,9 @@ import ./state
 import ./views/browse { Browse }
 import ./views/budget { Budget }
 import ./views/examples { Examples }
+import ./views/heading { Heading }
 import ./views/offer { BargainOffer, Offer }
-import ./views/question { Heading, Question }
+import ./views/question { Question }
 import ./views/results { Results }
 import ./views/sidebar { Sidebar }
 import ./views/steps { BackAndNext, Progress, Step }

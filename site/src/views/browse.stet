@@ -8,7 +8,7 @@ import ../rules/features { Feature, Needs }
 import ../rules/laptops { Laptop, Specs }
 import ../state
 import ../wording { dollars, listed, measure }
-import ./question { Heading }
+import ./heading { Heading }
 
 pub data Row { position: Int, name: Text, base: Specs, fits: Bool, verdict: Text }
 pub Row is fields.Fields

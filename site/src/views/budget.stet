@@ -2,7 +2,7 @@
 import ../rules/builds { Build }
 import ../state
 import ../wording { dollars }
-import ./question { Heading }
+import ./heading { Heading }
 import ./steady_slider { SteadySlider }
 
 // The slider's far end stands for no limit. It's above the dearest build, so it also ends the

@@ -3,9 +3,10 @@ import icons { Icon }
 import ../rules/clashes { most_telling }
 import ../rules/features { Feature, Needs }
 import ../state
-import ./offer { FirmWishes, Offer }
-import ./question { Heading }
-import ./sidebar { Need }
+import ./firm_wishes { FirmWishes }
+import ./heading { Heading }
+import ./needs { Need }
+import ./offer { Offer }
 
 pub view Impasse() {
   <Heading

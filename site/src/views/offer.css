@@ -23,8 +23,6 @@
 .saving { color: var(--warning); font-weight: 700 }
 .cheapest { display: flex; justify-content: space-between; gap: 1rem; margin-top: auto }
 
-.pill { gap: 0.4rem; padding: 0.3rem 0.7rem 0.3rem 0.55rem; font-size: 0.85rem }
-
 .agreement {
   display: flex;
   flex-wrap: wrap;

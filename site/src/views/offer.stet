@@ -3,9 +3,8 @@ import icons { Icon }
 import ../concession_wording { consequence, request }
 import ../rules/bargains { Bargain }
 import ../rules/concessions { Compromise }
-import ../rules/features { Feature }
 import ../state
-import ../wording { describe, dollars }
+import ../wording { dollars }
 import ./drawings { Portrait }
 
 view Terms(compromise: Compromise) {
@@ -59,22 +58,6 @@ pub view BargainOffer(bargain: Bargain) {
 fn consent(compromise: Compromise) -> Text {
   requests = compromise.map((feature, given) => request(feature, given))
   "I can live with this: {requests.join(". ")}"
-}
-
-pub view FirmWishes(features: List<Feature>) {
-  <div class="row" role="group" aria-label="Wishes that can't give">
-    <span class="muted">"I won't budge on"</span>
-    for feature, limit in state.wishes if features.has(feature) {
-      <label class="pill">
-        <input
-          type="checkbox"
-          checked={state.firm.has(feature)}
-          on.change={state.set_firm(feature, checked)}
-        />
-        {describe(feature, limit)}
-      </label>
-    }
-  </div>
 }
 
 pub view Agreement() {

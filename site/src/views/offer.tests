@@ -1,6 +1,7 @@
 import test_tabs { BrowserTab, css }
 import ../rules/answers { Answers }
 import ../rules/catalog { catalog }
+import ../rules/features { Feature }
 import ../rules/habits { Habit }
 import ../rules/search { Search }
 import ../rules/wishes { needs_from }

@@ -1,6 +1,7 @@
 // When something fits, shows what a small compromise would save.
 import ../state
-import ./offer { BargainOffer, FirmWishes }
+import ./firm_wishes { FirmWishes }
+import ./offer { BargainOffer }
 
 pub view PayLess() {
   live bargains = state.find_bargains()

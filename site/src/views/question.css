@@ -1,13 +1,3 @@
-h1 {
-  font: 500 clamp(1.8rem, 4vw, 2.6rem) / 1.1 var(--font-display);
-  letter-spacing: -0.02em;
-  outline: none;
-  /* Taking the focus then scrolls all the way to the top. */
-  scroll-margin-top: 100vh;
-}
-
-hgroup p { margin-top: 0.5rem; font-size: 1.05rem }
-
 .tiles { display: grid; grid-template-columns: 1fr 1fr; gap: 0.75rem }
 .tiles.many { grid-template-columns: repeat(auto-fill, minmax(min(11rem, 45%), 1fr)) }
 

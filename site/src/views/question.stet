@@ -2,6 +2,7 @@
 import icons { Icon }
 import ../rules/habits { Habit, Topic }
 import ../state
+import ./heading { Heading }
 
 table prompt(topic: Topic) -> (Str, Str) {
   :programs => ("What do you do all day?", "Pick all that apply. We'll work out the hardware.")
@@ -45,14 +46,6 @@ table illustration(habit: Habit) -> (icons.Drawing, Str) {
   :large_text       => (icons.zoom_in, "Big text, wide sheets, movie nights")
   :printing         => (icons.palette, "Colors have to be exactly right")
   :sketching        => (icons.pen_tool, "With a pen, right on the glass")
-}
-
-// The heading takes the focus as it appears, so that a screen reader announces each new step.
-pub view Heading(title: Str, detail: Str) {
-  <hgroup key={title}>
-    <h1 tabindex="-1" autofocus>{title}</h1>
-    <p>{detail}</p>
-  </hgroup>
 }
 
 pub view Question(topic: Topic) {

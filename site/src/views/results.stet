@@ -1,11 +1,11 @@
 // The laptops that are recommended.
 import ../state
 import ./card { Card }
+import ./heading { Heading }
 import ./impasse { Impasse }
+import ./needs { NeedList }
 import ./offer { Agreement }
 import ./pay_less { PayLess }
-import ./question { Heading }
-import ./sidebar { NeedList }
 
 table headline(count: Int) -> Str {
   1    => "Here's your laptop"

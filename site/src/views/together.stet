@@ -3,7 +3,7 @@ import ../rules/habits { Habit, system_share }
 import ../rules/wishes { needed_together }
 import ../state
 import ../wording { because }
-import ./question { Heading }
+import ./heading { Heading }
 
 pub view Together() {
   live programs = state.answers.programs()
