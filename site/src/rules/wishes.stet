@@ -64,23 +64,32 @@ pub fn wish_for(answers: Answers, feature: Feature) -> Wish? {
   if feature == :price { return Wish { limit: try answers.budget, reasons: [] } }
   asking = answers.chosen().filter(it => it.demand(feature) > 0)
   sharing = sharing_of(feature, answers)
-  together = needed_together(sharing, feature)
-  limit = max(try strictest_alone(asking, feature), together)
-  reasons = asking.filter(habit => {
-    needed_alone(habit, feature) == limit or (sharing.has(habit) and together == limit)
-  })
-
-  prove every habit in asking {
-    if needed_alone(habit, feature) == limit { reasons.has(habit) }
-  }
-
-  prove every habit in sharing {
-    if habit.demand(feature) > 0 and together == limit { reasons.has(habit) }
+  limit = max(try strictest_alone(asking, feature), needed_together(sharing, feature))
+  reasons = those_needing(limit, asking, sharing, feature)
+  prove every habit in answers.habits { habit.demand(feature) == 0 or asking.has(habit) }
+  prove every habit in sharing { habit.demand(feature) == 0 or asking.has(habit) }
+  prove any habit in asking {
+    needs_just(limit, habit, feature) or helps_fill(limit, habit, sharing, feature)
   }
 
   prove not reasons.is_empty()
   prove has_no_repeats(asking)
   Wish { limit, reasons }
+}
+
+// Returns the habits that need just this much, by themselves or with the others that are sharing.
+fn those_needing(amount: Int, habits: [Habit], sharing: [Habit], feature: Feature) -> List<Habit> {
+  proved require every habit in habits { habit.demand(feature) > 0 }
+  claim every habit: Habit {
+    result.has(habit)
+      == (habits.has(habit)
+        and (needs_just(amount, habit, feature) or helps_fill(amount, habit, sharing, feature)))
+  }
+
+  claim if has_no_repeats(habits) { has_no_repeats(result) }
+
+  is_filled = needed_together(sharing, feature) == amount
+  habits.filter(it => needed_alone(it, feature) == amount or (is_filled and sharing.has(it)))
 }
 
 // Returns the answers whose demands on this feature add up.
