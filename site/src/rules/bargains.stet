@@ -143,6 +143,8 @@ spec fn is_near_miss(build: Build, feature: Feature, wishes: Needs, answers: Ans
 }
 
 // Something meets every wish, but this near miss costs at least $100 less than anything that does.
+// It's opaque because `find_bargains` only passes it along, and its proof takes a longer search if
+// the prover looks inside.
 pub spec fn would_save(
   build: Build,
   feature: Feature,
@@ -166,8 +168,6 @@ pub spec fn is_worth_offering(
   wishes: Needs,
   answers: Answers,
 ) -> Bool {
-  opaque
-
   is_sound(bargain, laptops, wishes, answers)
     and is_lowest_price(bargain.usual_price, laptops, it => it.meets(wishes))
     and bargain.usual_price - bargain.price >= 100
@@ -203,6 +203,8 @@ pub fn find_bargains(laptops: [Laptop], wishes: Needs, answers: Answers) -> List
   found.sorted_by(it => it.price)
 }
 
+// Only the claims and steps read `_laptops`, hence its underscore. They speak of every way to order
+// those laptops, while the code goes through `builds`, which are listed once for all five wishes.
 fn best_bargain(
   feature: Feature,
   builds: [Build],

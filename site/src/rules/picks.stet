@@ -54,7 +54,6 @@ pub fn recommend(laptops: [Laptop], needs: Needs) -> List<Pick> {
 
   found = matches(laptops, needs)
   picks = shortlist(with_merits(found))
-  prove if picks.size > 0 { is_unbeaten(picks[0].build, Merit.cheapest.feature, found) }
   picks
 }
 

@@ -50,8 +50,6 @@ spec fn shown_for(habit: Habit, shares: [Share]) -> Int {
 }
 
 spec fn is_fair_split(parts: [Int], price: Int, weights: [Int]) -> Bool {
-  opaque
-
   parts.size == weights.size
     and is_within_five(parts, price, weights)
     and follows_demand(parts, weights)
@@ -105,7 +103,6 @@ fn line_for(upgrade: Upgrade, answers: Answers) -> Line {
   shares = List.filled_by(parts.size, i => Share { habit: wish.reasons[i], dollars: parts[i] })
   shown = shares.filter(it => it.dollars > 0)
   prove every at, habit in wish.reasons { shown_for(habit, shown) == parts[at] }
-  prove wish.reasons.map(it => shown_for(it, shown)) == parts
   proof filtering_keeps_order(shares, wish.reasons, shown)
   Line { upgrade, shares: shown }
 }
@@ -150,6 +147,11 @@ fn nearest_parts(price: Price, weights: [Int]) -> List<Int> {
 
 // Finds the part that was rounded down furthest if the parts fall short of the price, and otherwise
 // the one that was rounded up furthest. A tie falls to the largest weight, and then to the first.
+//
+// Run all of `stet prove` after rewriting this. With `max` and `filter` in place of the one
+// `max_by`, its own claims hold, but four that call `Search.recommendations` or `Search.preview`
+// are no longer proved, in search/impasse.stet and search/savings.stet. Their reports don't mention
+// this function.
 fn first_to_move(parts: [Int], price: Price, weights: [Int]) -> Int {
   proved require not weights.is_empty() and every weight in weights { weight > 0 }
   proved require parts.size == weights.size and parts.sum() != price

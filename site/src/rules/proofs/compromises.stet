@@ -31,8 +31,6 @@ spec fn exact_pain(compromise: Compromise) -> Int {
 }
 
 spec fn exact_hurt(feature: Feature, given: Concession) -> Int {
-  opaque
-
   scale = 10_000 * importance(feature)
   scale * gap(given) / min(max(given.wished, 1), scale)
 }
