@@ -11,6 +11,33 @@ fn open_and_choose(answers: [(Str, Str)]) -> BrowserTab {
   tab
 }
 
+test "the example in README.md runs as it's shown" {
+  tab = open_and_choose([
+    ("Programs", "Dozens of tabs"),
+    ("Programs", "Programming"),
+    ("Travel", "In my bag every day"),
+    ("Battery", "A full working day"),
+  ])
+
+  expect recommended(tab)
+    == ["Oakum Tinker 14", "$979", "Aloft Wren 13", "$999", "Aloft Tern 14", "$1,149"]
+  expect tab.texts(css("article:nth-child(2) :is(.entry, li)")) == [
+    "Base model $849",
+    "16 GB of memory +$150",
+    "$60 for dozens of tabs",
+    "$90 for programming",
+    "Total $999",
+  ]
+
+  move_budget(tab, 800, stay: true)
+  tab.click("Find my laptop")
+  expect tab.texts(css(".clash strong"))
+    == ["11 hours of battery", "3.5 lb or less", "$800 or less"]
+  expect tab.texts(css(".offer h3")) == ["Carry 3.6 lb", "Plug in after 9 hours", "Spend $979"]
+  agree(tab, "Carry 3.6 lb")
+  expect recommended(tab) == ["Penny Campus 14", "$679"]
+}
+
 test "a traveler who sketches does without a pen" {
   tab = open_and_choose([("Travel", "Around the world"), ("Screen", "Sketches and handwriting")])
   expect tab.texts(css(".clash h2")) == ["You can have either of these, but not both."]
